@@ -1,0 +1,22 @@
+# Notes
+
+## Open questions
+SPEC.md is a brief, so these were decided here. The owner may want another answer.
+- **What is a path?** A list of types, in which each step is a direct link from a parent to a child.
+  It may start at any element, and may go around a cycle. Its answer is the elements at its end.
+  There are no wildcards, and no step that skips containers.
+- **What does the depth count?** Links. At depth 2, the groups alone answer dialog, form, button.
+- **Do two parents in one group count twice?** No. Only the set of the parents' groups matters.
+- **Can the depth change?** No. It's chosen when the store is created.
+
+## Rules that must always hold
+1. A query lists exactly the elements that a walk of the whole graph would find, however long the
+   path is.
+2. Two elements share a group when their surroundings match, and only then, whatever edits led
+   there.
+3. Every element is in exactly one group at each level, even after a crash.
+4. A batch of edits is saved whole or not at all, and once it's reported as done it's never lost.
+5. Commands that run at the same time act as if one ran after the other.
+6. A damaged page is reported, and never turned into a wrong answer.
+
+## Other rules
