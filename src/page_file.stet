@@ -1,0 +1,153 @@
+// A store's folder, seen as numbered pages that change together or not at all.
+//
+// A commit first saves its pages as the file `journal`, which appears whole or not at all. That's
+// the moment it takes effect. It then copies them into the file `pages`, and removes the journal.
+// A journal that a crash left behind is read in place of the pages that it covers, and the next
+// commit carries it along. So recovery has no steps of its own, and a reader never writes.
+import crc
+import io
+import ./damage { damaged }
+
+pub type PageNumber = u32
+
+const page_size = 4096
+const checksum_size = 4
+
+// The room in a page after its checksum.
+pub const body_size = page_size - checksum_size
+
+// A journal is a count, and then that many records. Each is a page's number and the page.
+const count_size = 4
+const record_size = 4 + page_size
+
+pub type Access = read | write
+
+pub type PageFile {
+  folder: Path,
+  lock: io.Lock,
+  file: io.File,
+  journaled: Map<PageNumber, List<u8>>,  // the pages of a commit that may not be in `file` yet
+}
+
+// Makes the folder and an empty file, unless they're there already.
+pub fn create(folder: Path) {
+  io.make_folders(folder)
+  _ = io.open_to_write("{folder}/pages")
+}
+
+// Waits until no writer has the store open, and for a writer, until no reader has either.
+pub fn open(folder: Path, access: Access) -> PageFile {
+  lock = io.lock("{folder}/", shared: access is :read)
+  file = match access {
+    :read => io.open("{folder}/pages")
+    :write => io.open_to_write("{folder}/pages", create: false)
+  }
+
+  PageFile { folder, lock, file, journaled: read_journal(folder) }
+}
+
+// Returns true if nothing has ever been committed.
+pub fn PageFile.is_empty(self) -> Bool { @journaled.is_empty() and @file.size() == 0 }
+
+// Returns a page's body, padded with zeros.
+pub fn PageFile.read(self, number: PageNumber) -> List<u8> {
+  page = if @journaled.get(number) is some(journaled) {
+    copy journaled
+  } else {
+    @file.read_exact(offset(number), page_size) else fail damaged("page {number} is missing")
+  }
+
+  if not is_intact(number, page) { fail damaged("page {number} has the wrong checksum") }
+  copy page[checksum_size..]
+}
+
+// What became of a commit that has taken effect.
+pub type Committed = copied | only_journaled(io.Error)
+
+// Replaces or adds these pages. Pages that are added have to follow the last one without a gap.
+// If it fails, the commit has either taken effect in full or not at all.
+pub fn PageFile.commit(take self, take bodies: Map<PageNumber, List<u8>>) -> Committed {
+  // Success means that the journal reached the disk, and no page is touched until it has.
+  claim if succeeds { io.save_with returned _ }
+  claim before io.File.write_at(_, _, _) { io.save_with returned _ }
+  claim before io.File.resize(_, _) { io.save_with returned _ }
+
+  // The journal is only removed once all that was written to the pages has been synced.
+  claim before io.remove(_, _) { io.File.sync returned _ }
+  claim before io.File.write_at(_, _, _) { not io.File.sync called }
+  claim before io.File.resize(_, _) { not io.File.sync called }
+
+  var pages = take @journaled
+  is_recovering = not pages.is_empty()
+  for number, body in take bodies { pages[number] = seal(number, body) }
+
+  save_journal(@folder, pages)
+  {
+    if is_recovering { cut_journaled_tail(@file, pages) }
+    for number in pages.keys().sorted() { @file.write_at(offset(number), pages[number]) }
+    @file.sync()
+
+    // If a power cut brings this journal back, it only repeats what the pages hold.
+    io.remove("{@folder}/journal", durable: false)
+  } catch e {
+    return :only_journaled(e)
+  }
+
+  :copied
+}
+
+// Blocks that were added to a file before a failed sync may never reach the disk, even if they're
+// written again. So this cuts off the end of the file, as far as the journal can put it back.
+fn cut_journaled_tail(file: io.File, pages: Map<PageNumber, List<u8>>) {
+  var kept = u32(file.size().ceil_div(page_size))
+  while kept > 0 and pages.has(kept - 1) { kept -= 1 }
+  file.resize(offset(kept))
+}
+
+fn offset(number: PageNumber) -> Int { Int(number) * page_size }
+
+// The checksum covers the number too, so that a page in the wrong place is noticed.
+fn checksum(number: PageNumber, body: [u8]) -> u32 {
+  crc.crc32c(crc.crc32c(0, number.le_bytes()), body)
+}
+
+fn seal(number: PageNumber, body: [u8]) -> List<u8> {
+  require body.size <= body_size
+
+  var page = List.filled(page_size, u8(0))
+  page[checksum_size..checksum_size + body.size].copy_from(body)
+  page.store_le32(0, checksum(number, page[checksum_size..]))
+  page
+}
+
+fn is_intact(number: PageNumber, page: [u8]) -> Bool {
+  page.load_le32(0) == checksum(number, page[checksum_size..])
+}
+
+fn save_journal(folder: Path, pages: Map<PageNumber, List<u8>>) {
+  io.save_with("{folder}/journal", add => {
+    add(u32(pages.size).le_bytes())
+    for number, page in pages {
+      add(number.le_bytes())
+      add(page)
+    }
+  })
+}
+
+// A crash can't leave part of a journal, so one that doesn't add up has been damaged since.
+fn read_journal(folder: Path) -> Map<PageNumber, List<u8>> {
+  var pages = Map<PageNumber, List<u8>>()
+  journal = io.read("{folder}/journal") catch io.Error { reason: :missing, .. } { return pages }
+  count = journal.le32(0) else fail damaged("the journal has the wrong size")
+  if journal.size != count_size + Int(count) * record_size {
+    fail damaged("the journal has the wrong size")
+  }
+
+  for record in journal[count_size..].chunks(record_size) {
+    number = record.load_le32(0)
+    if not is_intact(number, record[4..]) { fail damaged("the journal has a wrong checksum") }
+    pages[number] = copy record[4..]
+  }
+
+  pages
+}
