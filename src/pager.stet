@@ -47,7 +47,7 @@ pub fn open(take file: PageFile) -> Pager {
 pub fn Pager.page_count(self) -> Int { @header.page_count }
 
 // Returns what `look` makes of a node.
-pub fn Pager.read<T: Owned>(edit self, number: PageNumber, look: fn(Node) -> T) -> T {
+pub fn Pager.read<T: Owned, E>(edit self, number: PageNumber, look: fn(Node) -> T fails E) -> T {
   if @changed.get(number) is some(node) { return look(node) }
   if @cached.lookup(number) is some(node) { return look(node) }
 
