@@ -1,0 +1,70 @@
+// A signature is what the members of a group have in common. No two groups have the same one.
+import ./damage { damaged }
+import ./numbers { Number }
+
+pub data Group { id: Number }
+
+pub Group is Ordered
+
+// How many links up a grouping looks. Level 0 looks at none, so its groups are the types.
+pub type Level = u16
+
+pub type Signature = of_type(Text) | surrounded(Surroundings)
+
+pub type Surroundings {
+  pub readonly level: Level,
+  pub readonly own_type: Group,       // the members' group at level 0
+  pub readonly parents: List<Group>,  // their parents' groups, one level lower
+}
+
+// The order of an element's parents makes no difference, and nor does how many share a group.
+pub fn surroundings(level: Level, own_type: Group, take parents: List<Group>) -> Surroundings {
+  require level > 0
+
+  parents.sort()
+  parents.dedup()
+  Surroundings { level, own_type, parents }
+}
+
+pub fn Signature.level(self) -> Level {
+  match self {
+    :of_type(_) => 0
+    :surrounded(around) => around.level
+  }
+}
+
+// Groups are looked up by these bytes, so the format is spelled out here and must never change.
+pub fn Signature.encode(self) -> List<u8> {
+  var out = numbers.encode([@level()])
+  match self {
+    :of_type(name) => out.extend(name)
+    :surrounded(around) => {
+      numbers.put(edit out, around.own_type.id)
+      for parent in around.parents { numbers.put(edit out, parent.id) }
+    }
+  }
+
+  out
+}
+
+pub fn decode(bytes: [u8]) -> Signature {
+  (first, rest) = numbers.split_first(bytes)
+  level = Level.of(first) else fail damaged("a group's level is too high")
+  if level == 0 {
+    return :of_type(rest.utf8() else fail damaged("a type isn't UTF-8"))
+  }
+
+  (own_type, parents) = numbers.split_first(rest)
+  :surrounded(surroundings(level, Group { id: own_type }, numbers.decode(parents)
+    .map(id => Group { id })))
+}
+
+test "a signature reads back" (name: Text, level: Level, own_type: Group, parents: List<Group>) {
+  signature: Signature = if level == 0 {
+    :of_type(name)
+  } else {
+    :surrounded(surroundings(level, own_type, parents))
+  }
+
+  expect decode(signature.encode()) == signature
+}
