@@ -17,6 +17,10 @@ pub fn name(edit tables: Tables, element: Element) -> Text {
   names.text(edit tables, element.id).into_text() else fail damaged("a name isn't UTF-8")
 }
 
+pub fn sorted_names(edit tables: Tables, wanted: [Element]) -> List<Text> {
+  wanted.map(element => name(edit tables, element)).sorted()
+}
+
 pub fn elements(edit tables: Tables) -> List<Element> {
   names.ids(edit tables).map(id => Element { id })
 }

@@ -1,10 +1,38 @@
 // Helpers that several modules' tests share.
+import random
+import ./model { Model }
 import ./page_file
 import ./pager
+import ./store { Edit, Store }
 import ./tables { Tables }
 import ./tree { Tree }
 
 pub fn new_tables() -> Tables {
   page_file.create("store")
   Tables.new(Tree.new(pager.create(page_file.open("store", :write))))
+}
+
+pub fn commit(edits: [Edit]) {
+  var batch = store.begin("store")
+  for change in edits { batch.apply(change) }
+  expect batch.commit() is :copied
+}
+
+// Makes a store, and then calls `inspect` after each of some random batches, small and large.
+pub fn after_random_batches(seed: u64, batch_count: Int, inspect: fn(edit Store, Model)) {
+  var rng = random.new(seed), graph = Model.new()
+  name_count = 2 + rng.below(12)
+  expect store.create("store", u16(rng.below(5))) is :copied
+  for round in 0..batch_count {
+    var edits = List<Edit>()
+    for _ in 0..if round % 4 == 0 { 25 } else { 1 + rng.below(2) } {
+      change = graph.random_edit(edit rng, name_count)
+      graph.apply(change)
+      edits.push(change)
+    }
+
+    commit(edits)
+    var opened = store.open_to_read("store")
+    inspect(edit opened, graph)
+  }
 }

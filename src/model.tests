@@ -1,0 +1,58 @@
+// A slow and plain version of SPEC.md, which shares no code with the engine.
+import random
+import ./store { Edit }
+
+pub type Model { types: Map<Text, Text> = Map(), links: List<(Text, Text)> = [] }
+
+pub fn Model.new() -> Model { Model {} }
+
+// The edit's elements have to exist, unless it's a put.
+pub fn Model.apply(edit self, change: Edit) {
+  match change {
+    :put(name, kind) => @types[name] = kind
+    :remove(name) => {
+      _ = @types.swap_remove(name)
+      @links.retain(((parent, child)) => parent != name and child != name)
+    }
+    :link(parent, child) => @links.push_unique((parent, child))
+    :unlink(parent, child) => @links.retain(link => link != (parent, child))
+  }
+}
+
+fn Model.parents(self, name: Str) -> List<Text> {
+  @links.filter(link => link.1 == name).map(link => link.0)
+}
+
+// Elements belong together if they have the same type, and their parents fall in the same groups
+// of the level before.
+pub fn Model.partition(self, level: Int) -> List<List<Text>> {
+  coarser = if level > 0 { @partition(level - 1) } else { [] }
+  by_surroundings = @types.keys().sorted().group_by(name => {
+    parents = @parents(name)
+    (@types[name], coarser.map(group => parents.any(parent => group.has(parent))))
+  })
+
+  by_surroundings.values().sorted()
+}
+
+pub const kinds: List<Text> = ["dialog", "form", "unlabeled button"]
+
+// Picks an edit that this graph accepts. Few names, types and links make for groups that are often
+// shared, split and rejoined.
+pub fn Model.random_edit(self, edit rng: random.Rng, name_count: Int) -> Edit {
+  (a, b) = ("e{rng.below(name_count)}", "e{rng.below(name_count)}")
+  kind = kinds[rng.below(1 + rng.below(kinds.size))]
+  if not @types.has(a) { return :put(a, kind) }
+  if not @types.has(b) { return :put(b, kind) }
+
+  match rng.below(12) {
+    0 => :remove(a)
+    1 => :put(a, kind)
+    2 => :unlink(a, b)
+    3..=6 if @links.size > name_count / 2 => {
+      (parent, child) = @links[rng.below(@links.size)]
+      :unlink(parent, child)
+    }
+    else => :link(a, b)
+  }
+}

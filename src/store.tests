@@ -1,0 +1,84 @@
+import system { FakeDisk }
+import ./helpers { after_random_batches, commit }
+import ./signature { Group }
+
+with Fs, Disk, FileInfo, FileControl = FakeDisk.new()
+
+// Two dialogs, each with a form that has a button.
+fn create_two_dialogs() {
+  expect create("store", 2) is :copied
+  for n in [1, 2] {
+    commit([
+      :put("d{n}", "dialog"),
+      :put("f{n}", "form"),
+      :put("b{n}", "button"),
+      :link("d{n}", "f{n}"),
+      :link("f{n}", "b{n}"),
+    ])
+  }
+}
+
+fn shown(level: Level) -> Text {
+  var store = open_to_read("store")
+  store.partition(level).map(names => names.join(" ")).join(" | ")
+}
+
+// Returns an element's group at each level.
+fn groups_of(name: Str) -> List<Group> {
+  var store = open_to_read("store")
+  element = graph.find(edit store.tables, name) else panic("the test added it")
+  List.filled_by(store.depth + 1, level => groups.group_of(edit store.tables, u16(level), element))
+}
+
+test "the groups are the model's after every batch" (seed: u64) {
+  after_random_batches(seed, 16, (edit store, model) => {
+    for level in 0..=store.depth { expect store.partition(level) == model.partition(level) }
+  })
+}
+
+test "a link splits groups one step further down at each level, and undoing it rejoins them" {
+  create_two_dialogs()
+  commit([:unlink("d2", "f2")])
+  expect shown(0) == "b1 b2 | d1 d2 | f1 f2"
+  expect shown(1) == "b1 b2 | d1 d2 | f1 | f2"
+  expect shown(2) == "b1 | b2 | d1 d2 | f1 | f2"
+
+  commit([:link("d1", "f2")])
+  for level in 0..=u16(2) { expect shown(level) == "b1 b2 | d1 d2 | f1 f2" }
+}
+
+test "a second parent from the same group moves nothing" {
+  create_two_dialogs()
+  before = ["b1", "b2"].map(name => groups_of(name))
+  commit([:link("f1", "b2")])
+  expect ["b1", "b2"].map(name => groups_of(name)) == before
+}
+
+test "a whole group that changes alike stays in place, and so do its children" {
+  create_two_dialogs()
+  before = ["d1", "f1", "b1"].map(name => groups_of(name))
+  commit([:put("page", "page"), :link("page", "d1"), :link("page", "d2")])
+  expect ["d1", "f1", "b1"].map(name => groups_of(name)) == before
+}
+
+test "two whole groups can swap their types" {
+  create_two_dialogs()
+  commit([:put("d1", "form"), :put("d2", "form"), :put("f1", "dialog"), :put("f2", "dialog")])
+  for level in 0..=u16(2) { expect shown(level) == "b1 b2 | d1 d2 | f1 f2" }
+}
+
+test "removing every element leaves no rows behind" {
+  create_two_dialogs()
+  commit(["f1", "d1", "b1", "b2", "f2", "d2"].map(name => Edit.remove(name)))
+  var store = open_to_read("store")
+  expect tables.Table.all.filter(table => store.tables.row_count(table) > 0) == [:depth, :next_id]
+}
+
+test "a store is only made once, and only opened once it's made" {
+  expect open_to_read("store") fails OpenError.no_store
+  page_file.create("store")
+  expect begin("store") fails OpenError.no_store
+  expect create("store", 1) is :copied
+  expect create("store", 1) fails OpenError.already_exists
+  expect commit([:link("a", "b")]) fails UnknownElement { name: "a" }
+}
