@@ -9,6 +9,13 @@ pub data Element { id: Number }
 
 const names = Dictionary { texts: :element_names, by_hash: :elements_by_hash }
 
+// Drops repeats, and sorts the rest by id, which is the order of their rows on the pages.
+pub fn in_order(take listed: List<Element>) -> List<Element> {
+  listed.sort_by_int(element => element.id)
+  listed.dedup()
+  listed
+}
+
 pub fn find(edit tables: Tables, name: Str) -> Element? {
   Element { id: try names.find(edit tables, name) }
 }
@@ -18,7 +25,7 @@ pub fn name(edit tables: Tables, element: Element) -> Text {
 }
 
 pub fn sorted_names(edit tables: Tables, wanted: [Element]) -> List<Text> {
-  wanted.map(element => name(edit tables, element)).sorted()
+  in_order(wanted).map(element => name(edit tables, element)).sorted()
 }
 
 pub fn elements(edit tables: Tables) -> List<Element> {

@@ -35,6 +35,18 @@ pub fn Model.partition(self, level: Int) -> List<List<Text>> {
   by_surroundings.values().sorted()
 }
 
+// Walks the whole graph, and returns the names at the end of the path.
+pub fn Model.walk(self, path: [Text]) -> List<Text> {
+  var reached = @types.keys().filter(name => @types[name] == path[0])
+  for kind in path[1..] {
+    reached = @types.keys().filter(name => {
+      @types[name] == kind and @parents(name).any(parent => reached.has(parent))
+    })
+  }
+
+  reached.sorted()
+}
+
 pub const kinds: List<Text> = ["dialog", "form", "unlabeled button"]
 
 // Picks an edit that this graph accepts. Few names, types and links make for groups that are often

@@ -27,8 +27,7 @@ pub fn regroup(edit tables: Tables, depth: Level, changes: Changes) {
   for level in 1..=depth {
     var suspects = copy edited
     for parent in moved { suspects.append(graph.children(edit tables, parent)) }
-    suspects.sort_by_int(element => element.id)
-    suspects.dedup()
+    suspects = graph.in_order(suspects)
 
     moved = settle(
       edit tables,
