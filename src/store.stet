@@ -12,7 +12,10 @@ import ./tree { Tree }
 
 pub type Store { pub tables: Tables, pub readonly depth: Level }
 
-pub type OpenError = no_store | already_exists
+pub table OpenError | message: Str {
+  no_store          | "there's no store in that folder"
+  already_exists    | "there's already a store in that folder"
+}
 
 pub fn create(folder: Path, depth: Level) -> Committed {
   page_file.create(folder)

@@ -1,0 +1,56 @@
+// The text form of edits, one to a line.
+import ./store { Edit }
+
+pub table Problem   | message: LogLine {
+  not_utf8          | "the line isn't UTF-8"
+  control_character | "names and types can't have control characters"
+  not_an_edit       | "expected put NAME TYPE, remove NAME, link PARENT CHILD or unlink PARENT CHILD"
+}
+
+// Returns none for a blank line or a comment.
+pub fn parse(line: [u8]) -> Edit? {
+  text = line.utf8() else fail Problem.not_utf8
+  if text.is_blank() or text.trim_start().starts_with("#") { return none }
+
+  // A type is the rest of its line, so it may have spaces.
+  words = text.trim().words_n(3)
+  if words.any(word => word.chars.any(char => char.is_unsafe_to_print() or char == '\t')) {
+    fail Problem.control_character
+  }
+
+  match words {
+    ["put", name, kind] => :put(name, kind)
+    ["remove", name] => :remove(name)
+    ["link", parent, child] if not child.has(' ') => :link(parent, child)
+    ["unlink", parent, child] if not child.has(' ') => :unlink(parent, child)
+    else => fail Problem.not_an_edit
+  }
+}
+
+test parse {
+  "put b1 unlabeled button" => :put("b1", "unlabeled button")
+  " put\t#menü  form \t"    => :put("#menü", "form")
+  "remove b1"               => :remove("b1")
+  "link f1 b1"              => :link("f1", "b1")
+  "unlink f1 b1 "           => :unlink("f1", "b1")
+  "  "                      => none
+  " # link f1 b1"           => none
+}
+
+test "a line that isn't an edit is refused" {
+  line = each(
+    "put a",
+    "put a ",
+    "remove",
+    "remove a b",
+    "link a",
+    "link a b c",
+    "unlink a b c",
+    "PUT a b",
+  )
+  expect parse(line) fails Problem.not_an_edit
+}
+
+expect parse([0xff]) fails Problem.not_utf8
+expect parse("put a\u{1b}[2J form") fails Problem.control_character
+expect parse("link a b\tc") fails Problem.control_character
