@@ -19,6 +19,13 @@ pub fn signature_of(edit tables: Tables, group: Group) -> Signature {
   signature.decode(signatures.text(edit tables, group.id))
 }
 
+pub fn type_name(edit tables: Tables, group: Group) -> Text {
+  var its = signature_of(edit tables, group)
+  if its is :surrounded(around) { its = signature_of(edit tables, around.own_type) }
+  :of_type(name) = its else fail damaged("a group has no type")
+  name
+}
+
 // Returns the groups of every level.
 pub fn all(edit tables: Tables) -> List<Group> {
   signatures.ids(edit tables).map(id => Group { id })

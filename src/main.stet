@@ -14,16 +14,22 @@ type Command =
   | create(store: cli.File, CreateOptions)  // make an empty store in a folder
   // apply the edits in a file or standard input, all or none
   | edit(store: cli.File, file: cli.File?)
-  | query(store: cli.File, types: Types)  // list the elements at the end of a path of types
+  | query(store: cli.File, types: Types)    // list the elements at the end of a path of types
+  | groups(store: cli.File, GroupsOptions)  // list each group's type and members
 
 data CreateOptions {
   depth: Level = 3,  // how many links up the grouping looks
+}
+
+data GroupsOptions {
+  level: Level?,  // the level to list, if not the deepest
 }
 
 type Types = List<Text> where it.size > 0
 
 Command is cli.Cli
 CreateOptions is cli.Cli { depth as "--depth LINKS" }
+GroupsOptions is cli.Cli { level as "--level LINKS" }
 
 // A request that's wrong, and has changed nothing.
 data Refused { message: Text }
@@ -47,6 +53,7 @@ fn run(command: Command) {
     :create(folder, options) => warn_unless_copied(store.create(folder.path(), options.depth))
     :edit(folder, file) => edit_store(folder.path(), file?.path())
     :query(folder, types) => print_lines(matches(folder.path(), types))
+    :groups(folder, options) => print_lines(group_lines(folder.path(), options.level))
   }
 }
 
@@ -81,6 +88,16 @@ fn read_edits(file: Path?) -> List<(Int, Edit)> {
 fn matches(folder: Path, types: Types) -> List<Text> {
   var opened = store.open_to_read(folder)
   query.run(edit opened, types)
+}
+
+fn group_lines(folder: Path, chosen: Level?) -> List<Text> {
+  var opened = store.open_to_read(folder)
+  level = chosen else opened.depth
+  if level > opened.depth {
+    fail Refused { message: "the store's deepest level is {opened.depth}" }
+  }
+
+  opened.list_groups(level).map(group => "{group.kind}\t{group.members.join(" ")}")
 }
 
 fn warn_unless_copied(committed: Committed) {

@@ -42,6 +42,16 @@ test "a query follows the edits" with scenarios {
   })
 }
 
+test "groups are listed for any level within the depth" with scenarios {
+  with_site(() => {
+    expect run_command("groups db --level 0").stdout
+      == "unlabeled button\tclose go\npage\thome\ndialog\tlogin\nform\tlogin-form search-form\n"
+    expect run_command("groups db --level 1").stdout.starts_with("unlabeled button\tclose go\n")
+    expect run_command("groups db").stdout.starts_with("unlabeled button\tclose\n")
+    expect run_command("groups db --level 3") == failure(1, "the store's deepest level is 2")
+  })
+}
+
 test "one bad line refuses the whole batch" with scenarios {
   with_site(() => {
     expect run_command("edit db", input: "remove close\n\nlink home nav\n")

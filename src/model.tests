@@ -2,7 +2,7 @@
 import random
 import ./store { Edit }
 
-pub type Model { types: Map<Text, Text> = Map(), links: List<(Text, Text)> = [] }
+pub type Model { pub readonly types: Map<Text, Text> = Map(), links: List<(Text, Text)> = [] }
 
 pub fn Model.new() -> Model { Model {} }
 

@@ -103,16 +103,19 @@ fn Batch.remove(edit self, element: Element) {
   }
 }
 
-// Returns the names of each group's members at a level, sorted, and sorts the groups by those.
-pub fn Store.partition(edit self, level: Level) -> List<List<Text>> {
+pub data Listing { kind: Text, members: List<Text> }
+
+// Returns the groups of a level, sorted by their members' names.
+pub fn Store.list_groups(edit self, level: Level) -> List<Listing> {
   require level <= @depth
 
-  var found = List<List<Text>>()
+  var found = List<Listing>()
   for group in groups.all(edit @tables) {
     if groups.signature_of(edit @tables, group).level() == level {
-      found.push(graph.sorted_names(edit @tables, groups.members(edit @tables, group)))
+      members = graph.sorted_names(edit @tables, groups.members(edit @tables, group))
+      found.push(Listing { kind: groups.type_name(edit @tables, group), members })
     }
   }
 
-  found.sorted()
+  found.sorted_by(listing => listing.members[..])
 }

@@ -20,7 +20,7 @@ fn create_two_dialogs() {
 
 fn shown(level: Level) -> Text {
   var store = open_to_read("store")
-  store.partition(level).map(names => names.join(" ")).join(" | ")
+  store.list_groups(level).map(group => group.members.join(" ")).join(" | ")
 }
 
 // Returns an element's group at each level.
@@ -32,7 +32,10 @@ fn groups_of(name: Str) -> List<Group> {
 
 test "the groups are the model's after every batch" (seed: u64) {
   after_random_batches(seed, 16, (edit store, model) => {
-    for level in 0..=store.depth { expect store.partition(level) == model.partition(level) }
+    for level in 0..=store.depth {
+      expect store.list_groups(level)
+        == model.partition(level).map(members => Listing { kind: model.types[members[0]], members })
+    }
   })
 }
 
