@@ -109,7 +109,8 @@ fn undefine(edit tables: Tables, group: Group) {
   signatures.remove(edit tables, group.id)
 }
 
-fn links_to(group: Group, its: Signature) -> List<[Number; 3]> {
+// Returns the rows of `group_links` that a group with this signature has.
+pub fn links_to(group: Group, its: Signature) -> List<[Number; 3]> {
   :surrounded(around) = its else return []
   around.parents.map(parent => [parent.id, around.own_type.id, group.id])
 }

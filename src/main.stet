@@ -8,6 +8,7 @@ import ./page_file { Committed }
 import ./query
 import ./signature { Level }
 import ./store { Edit, OpenError }
+import ./verify
 
 // Keeps a graph of elements, grouped by their surroundings, and answers path queries.
 type Command =
@@ -16,6 +17,7 @@ type Command =
   | edit(store: cli.File, file: cli.File?)
   | query(store: cli.File, types: Types)    // list the elements at the end of a path of types
   | groups(store: cli.File, GroupsOptions)  // list each group's type and members
+  | check(store: cli.File)                  // verify the whole store, and count what it holds
 
 data CreateOptions {
   depth: Level = 3,  // how many links up the grouping looks
@@ -54,6 +56,7 @@ fn run(command: Command) {
     :edit(folder, file) => edit_store(folder.path(), file?.path())
     :query(folder, types) => print_lines(matches(folder.path(), types))
     :groups(folder, options) => print_lines(group_lines(folder.path(), options.level))
+    :check(folder) => print_lines(census_lines(folder.path()))
   }
 }
 
@@ -98,6 +101,15 @@ fn group_lines(folder: Path, chosen: Level?) -> List<Text> {
   }
 
   opened.list_groups(level).map(group => "{group.kind}\t{group.members.join(" ")}")
+}
+
+fn census_lines(folder: Path) -> List<Text> {
+  var opened = store.open_to_read(folder)
+  census = verify.run(edit opened)
+  var lines: List<Text> = ["elements: {census.elements}", "links: {census.links}"]
+  for level, count in census.groups { lines.push("groups at level {level}: {count}") }
+  lines.push("pages: {census.pages.total} ({census.pages.free} free)")
+  lines
 }
 
 fn warn_unless_copied(committed: Committed) {

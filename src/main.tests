@@ -52,6 +52,19 @@ test "groups are listed for any level within the depth" with scenarios {
   })
 }
 
+test "check counts what the store holds" with scenarios {
+  with_site(() => {
+    expect run_command("check db").stdout.lines() == [
+      "elements: 6",
+      "links: 5",
+      "groups at level 0: 4",
+      "groups at level 1: 5",
+      "groups at level 2: 6",
+      "pages: 2 (0 free)",
+    ]
+  })
+}
+
 test "one bad line refuses the whole batch" with scenarios {
   with_site(() => {
     expect run_command("edit db", input: "remove close\n\nlink home nav\n")

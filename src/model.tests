@@ -2,7 +2,10 @@
 import random
 import ./store { Edit }
 
-pub type Model { pub readonly types: Map<Text, Text> = Map(), links: List<(Text, Text)> = [] }
+pub type Model {
+  pub readonly types: Map<Text, Text> = Map(),
+  pub readonly links: List<(Text, Text)> = [],
+}
 
 pub fn Model.new() -> Model { Model {} }
 
