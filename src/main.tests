@@ -1,5 +1,7 @@
 // These tests run the real main on a simulated machine.
-import server/scenarios { CommandResult, run_command, start_command }
+import server/scenarios {
+  CommandResult, check_all_or_nothing, check_concurrent, run_command, start_command,
+}
 
 const site = """
   # Two forms, of which one is in a dialog.
@@ -94,5 +96,80 @@ test "a reader that goes away ends the tool with 141" with scenarios {
     process = start_command("query db form")
     process.close_output()
     expect process.wait_for_exit(1m) == 141
+  })
+}
+
+// Adds buttons to a form. Their long names spread the store over several pages.
+fn long_buttons(form: Str, count: Int) -> Text {
+  List
+    .filled_by(count, n => {
+      name = "{form}-{n}-{"x".repeat(600)}"
+      "put {name} unlabeled button\nlink {form} {name}\n"
+    })
+    .join("")
+}
+
+const state_commands: List<Text> = ["check db", "groups db", "groups db --level 1", dialog_query]
+
+// Edits that split groups, rejoin them, add pages and free pages.
+table Change | edits: Text {
+  split      | "unlink login login-form\nput nav menu\nlink nav search-form"
+  rejoin     | "unlink home search-form\nlink login search-form"
+  grow       | long_buttons("login-form", 8)
+  shrink     | long_buttons("search-form", 8).lines().filter_map(removal).join("\n")
+}
+
+fn removal(line: Str) -> Text? { "remove {try line.strip_prefix("link search-form ")}" }
+
+test "whatever fails, an edit is saved whole or not at all" with scenarios {
+  set_time_limit(120s)
+  change = each(Change.all)
+  with_site(() => {
+    expect run_command("edit db", input: long_buttons("search-form", 8)) == CommandResult {}
+    check_all_or_nothing("edit db", input: change.edits, reads: state_commands)
+  })
+}
+
+test "whatever fails, a store is made whole or not at all" with scenarios {
+  scenarios.run(main, autostart: false, () => {
+    check_all_or_nothing("create db", reads: ["check db"])
+  })
+}
+
+table Concurrent | arguments: Str | input: Str {
+  unlink         | "edit db"      | "unlink login login-form\nlink home login-form"
+  link           | "edit db"      | "link login search-form\nlink login login-form"
+  remove         | "edit db"      | "remove login"
+  query          | dialog_query   | ""
+  create         | "create new"   | ""
+}
+
+test "two commands at once act as if one ran after the other" (
+  first: Concurrent,
+  second: Concurrent,
+) with scenarios {
+  with_site(
+    () => check_concurrent(
+      first.arguments,
+      second.arguments,
+      reads: state_commands,
+      first_input: first.input,
+      second_input: second.input,
+    )
+  )
+}
+
+test "a damaged page is reported, or makes no difference to the answer" (position: u16, flip: u8)
+    with scenarios {
+  with_site(() => {
+    expect run_command("edit db", input: long_buttons("search-form", 8)) == CommandResult {}
+    var pages = scenarios.read_file_bytes("db/pages") else panic("the store was made")
+    pages[Int(position) % pages.size] ^= max(flip, 1)
+    scenarios.write_file("db/pages", pages)
+
+    expect run_command("check db").exit_code == 4
+    answer = run_command(dialog_query)
+    expect answer == CommandResult { stdout: "close\n" }
+      or (answer.exit_code == 4 and answer.stdout == "")
   })
 }
