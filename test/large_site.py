@@ -1,0 +1,141 @@
+#!/usr/bin/env python3
+"""Loads a large site into the built program, $PROGRAM, edits it, and kills it in mid-commit.
+
+Every answer is compared with a walk of the same graph. The one argument is the number of elements.
+"""
+import collections
+import os
+import random
+import subprocess
+import sys
+import time
+
+PROGRAM = os.environ["PROGRAM"]
+SIZE = int(sys.argv[1]) if len(sys.argv) > 1 else 100_000
+DEPTH = 3
+CONTAINERS = ["dialog", "form", "section", "list", "menu"]
+CONTROLS = ["button", "unlabeled button", "link", "input"]
+PATHS = [
+    ["dialog", "form", "unlabeled button"],
+    ["page", "dialog", "form", "input"],
+    ["page", "section", "dialog", "form", "unlabeled button"],
+    ["list", "list", "menu", "form", "section", "dialog", "link"],
+]
+
+rng = random.Random(1)
+types = {}
+children = collections.defaultdict(set)
+
+
+def put(name, kind):
+    types[name] = kind
+    return f"put {name} {kind}\n"
+
+
+def link(parent, child):
+    children[parent].add(child)
+    return f"link {parent} {child}\n"
+
+
+def unlink(parent, child):
+    children[parent].discard(child)
+    return f"unlink {parent} {child}\n"
+
+
+def add_tree(name, kind, size):
+    """Yields the edits for a random tree, and returns its containers."""
+    yield put(name, kind)
+    containers = [name]
+    for n in range(1, size):
+        child, is_container = f"{name}/{n}", rng.random() < 0.4
+        yield put(child, rng.choice(CONTAINERS if is_container else CONTROLS))
+        yield link(rng.choice(containers[-4:]), child)
+        if is_container:
+            containers.append(child)
+    return containers
+
+
+def site():
+    """Yields pages of 50 elements, which all share one component and each use three others."""
+    for n in range(50):
+        yield from add_tree(f"shared{n}", rng.choice(CONTAINERS), 20)
+    for n in range(SIZE // 50):
+        containers = yield from add_tree(f"page{n}", "page", 50)
+        for shared in [0] + rng.sample(range(1, 50), 3):
+            yield link(rng.choice(containers), f"shared{shared}")
+
+
+def move_controls():
+    """Yields edits that move every tenth page's leaves up to the page itself."""
+    for n in range(0, SIZE // 50, 10):
+        for parent in [f"page{n}/{i}" for i in range(1, 50)]:
+            for child in sorted(c for c in children[parent] if types[c] in CONTROLS):
+                yield unlink(parent, child)
+                yield link(f"page{n}", child)
+
+
+def walk(path):
+    reached = {name for name, kind in types.items() if kind == path[0]}
+    for kind in path[1:]:
+        reached = {c for parent in reached for c in children[parent] if types[c] == kind}
+    return sorted(reached)
+
+
+def partition():
+    group = types
+    for _ in range(DEPTH):
+        above = collections.defaultdict(set)
+        for parent, below in children.items():
+            for child in below:
+                above[child].add(group[parent])
+        ids = {}
+        group = {e: ids.setdefault((types[e], frozenset(above[e])), len(ids)) for e in types}
+    members = collections.defaultdict(list)
+    for name in sorted(types):
+        members[group[name]].append(name)
+    return [f"{types[names[0]]}\t{' '.join(names)}" for names in members.values()]
+
+
+def run(*arguments, edits=()):
+    text = "".join(edits)
+    start = time.monotonic()
+    done = subprocess.run(
+        [PROGRAM, *arguments], input=text, stdout=subprocess.PIPE, text=True, check=True
+    )
+    lines = done.stdout.splitlines()
+    counts = f"{text.count(chr(10))} lines in, {len(lines)} out"
+    print(f"{time.monotonic() - start:7.3f} s  {' '.join(arguments)} ({counts})")
+    return lines
+
+
+def compare():
+    for path in PATHS:
+        assert run("query", "db", *path) == walk(path), path
+    assert run("groups", "db") == partition()
+    print(*run("check", "db"), sep=", ")
+
+
+def kill_once_journaled(edits):
+    """Kills an edit as soon as its journal appears, or lets it end if that's missed."""
+    with open("edits.txt", "w") as file:
+        file.writelines(edits)
+    process = subprocess.Popen([PROGRAM, "edit", "db", "edits.txt"])
+    while process.poll() is None and not os.path.exists("db/journal"):
+        time.sleep(0.0002)
+    process.kill()
+    assert process.wait() in (0, -9)
+    print("a journal was left:", os.path.exists("db/journal"))
+
+
+run("create", "db", "--depth", str(DEPTH))
+run("edit", "db", edits=site())
+compare()
+
+run("edit", "db", edits=[put("extra", "form"), link("extra", "page7/30")])
+run("edit", "db", edits=[link("page7", "shared0"), link("shared0/1", "page7")])
+kill_once_journaled(move_controls())
+compare()
+
+run("edit", "db")
+assert not os.path.exists("db/journal")
+print(*run("check", "db"), sep=", ")
