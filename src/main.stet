@@ -119,7 +119,7 @@ fn warn_unless_copied(committed: Committed) {
 }
 
 fn print_lines(lines: [Text]) {
-  for line in lines { Console.print(line) }
+  io.with_stdout(print => for line in lines { print("{line}\n") })
 }
 
 fn report(exit_code: u8, message: Str) -> u8 {

@@ -26,3 +26,10 @@ seq 30000 | sed 's/.*/put button-& unlabeled button/' | "$PROGRAM" edit db
 "$PROGRAM" query db 'unlabeled button' | sed 's/.*/put & button/' | "$PROGRAM" edit db
 expect_output '' query db 'unlabeled button'
 expect_output close query db dialog form button
+
+# Lost output is a failure of input or output.
+if [ -w /dev/full ]; then
+  code=0
+  "$PROGRAM" query db button > /dev/full 2> err || code=$?
+  [ "$code" = 3 ] || { echo "expected exit code 3, but got $code: $(cat err)"; exit 1; }
+fi
