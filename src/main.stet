@@ -36,6 +36,15 @@ GroupsOptions is cli.Cli { level as "--level LINKS" }
 // A request that's wrong, and has changed nothing.
 data Refused { message: Text }
 
+// Nothing but a journaled commit changes a store's contents.
+claim never uses files except [
+  files.read,
+  io.lock,
+  io.make_folders,
+  io.open_to_write,
+  page_file.PageFile.commit,
+]
+
 fn main() -> u8 {
   command = cli.read<Command>("surroundings") catch e { return cli.report(e) }
   run(command) catch failure {
@@ -51,6 +60,10 @@ fn main() -> u8 {
 }
 
 fn run(command: Command) {
+  claim if command is :query(_, _) | :groups(_, _) | :check(_) {
+    page_file.PageFile.commit never called
+  }
+
   match command {
     :create(folder, options) => warn_unless_copied(store.create(folder.path(), options.depth))
     :edit(folder, file) => edit_store(folder.path(), file?.path())
@@ -63,6 +76,14 @@ fn run(command: Command) {
 // The input is read before the store is locked, and output is printed after it's unlocked. So a
 // query can be piped into an edit of the same store, and a slow pipe holds nobody up.
 fn edit_store(folder: Path, file: Path?) {
+  // A batch is one commit, which isn't made if any line was refused.
+  claim page_file.PageFile.commit.calls.size <= 1
+  claim before page_file.PageFile.commit(_, _) {
+    not edit_lines.parse failed _ and not store.Batch.apply failed _
+  }
+
+  claim if succeeds { page_file.PageFile.commit returned _ }
+
   edits = read_edits(file)
   var batch = store.begin(folder)
   for (line_number, change) in take edits {

@@ -20,10 +20,34 @@ pub type Surroundings {
 // The order of an element's parents makes no difference, and nor does how many share a group.
 pub fn surroundings(level: Level, own_type: Group, take parents: List<Group>) -> Surroundings {
   require level > 0
+  claim result.level == level and result.own_type == own_type
+  claim every group: Group { result.parents.has(group) == (old parents).has(group) }
+  claim every i in 1..result.parents.size { result.parents[i - 1] < result.parents[i] }
 
   parents.sort()
   parents.dedup()
   Surroundings { level, own_type, parents }
+}
+
+// Two elements of one type get the same signature exactly when their parents are in the same
+// groups.
+pub proof fn equal_exactly_when_alike(
+  level: Level,
+  own_type: Group,
+  a: List<Group>,
+  b: List<Group>,
+) {
+  require level > 0
+  claim (surroundings(level, own_type, a) == surroundings(level, own_type, b))
+    == (a.all(group => b.has(group)) and b.all(group => a.has(group)))
+
+  if a.all(group => b.has(group)) and b.all(group => a.has(group)) {
+    same_members_sorted(
+      surroundings(level, own_type, a).parents,
+      surroundings(level, own_type, b).parents,
+      (x, y) => x < y,
+    )
+  }
 }
 
 pub fn Signature.level(self) -> Level {
