@@ -52,11 +52,14 @@ pub fn Model.walk(self, path: [Text]) -> List<Text> {
 
 pub const kinds: List<Text> = ["dialog", "form", "unlabeled button"]
 
+// Favors the first kinds, so that long paths often have matches.
+pub fn random_kind(edit rng: random.Rng) -> Text { kinds[rng.below(1 + rng.below(kinds.size))] }
+
 // Picks an edit that this graph accepts. Few names, types and links make for groups that are often
 // shared, split and rejoined.
 pub fn Model.random_edit(self, edit rng: random.Rng, name_count: Int) -> Edit {
   (a, b) = ("e{rng.below(name_count)}", "e{rng.below(name_count)}")
-  kind = kinds[rng.below(1 + rng.below(kinds.size))]
+  kind = random_kind(edit rng)
   if not @types.has(a) { return :put(a, kind) }
   if not @types.has(b) { return :put(b, kind) }
 

@@ -1,6 +1,7 @@
+import random
 import system { FakeDisk }
 import ./helpers { after_random_batches, commit }
-import ./model { Model, kinds }
+import ./model { Model, kinds, random_kind }
 
 with Fs, Disk, FileInfo, FileControl = FakeDisk.new()
 
@@ -25,6 +26,17 @@ test "short and long paths find what a walk of the model does" (seed: u64) {
   after_random_batches(seed, 6, (edit store, model) => compare_paths(edit store, model, []))
 }
 
+// These include paths whose end is in the graph, but whose start or middle isn't.
+test "random paths find what a walk of the model does" (seed: u64) {
+  var rng = random.new(seed ^ 1)
+  after_random_batches(seed, 6, (edit store, model) => {
+    for _ in 0..30 {
+      path = List.filled_by(1 + rng.below(store.depth + 4), _ => random_kind(edit rng))
+      expect run(edit store, path) == model.walk(path)
+    }
+  })
+}
+
 test "a group is no answer to a path that's longer than the depth" {
   expect store.create("store", each(0, 1, 2, 3)) is :copied
   commit([:put("d", "dialog"), :put("m", "menu")])
@@ -35,6 +47,7 @@ test "a group is no answer to a path that's longer than the depth" {
 
   expect ask(["form", "button"]) == ["b1", "b2"]
   expect ask(["dialog", "form", "button"]) == ["b1"]
+  expect ask(["menu", "dialog", "form", "button"]).is_empty()
   expect ask(["dialog", "button"]).is_empty() and ask(["form", "slider"]).is_empty()
 }
 

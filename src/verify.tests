@@ -1,6 +1,7 @@
 import system { FakeDisk }
 import ./damage { Damaged }
 import ./helpers { after_random_batches, commit }
+import ./numbers
 
 with Fs, Disk, FileInfo, FileControl = FakeDisk.new()
 
@@ -48,6 +49,16 @@ test "an element with no group is reported" {
   group = groups.group_of(edit opened.tables, 1, button)
   groups.leave(edit opened.tables, 1, group, [button])
   expect run(edit opened) fails Damaged { problem: "an element has no group at level 1" }
+}
+
+test "a missing row in any table of the graph or the summary is reported" {
+  table = each(Table.all.filter(table => table is not :depth | :next_id))
+  var opened = small_store()
+  edit tables = opened.tables
+  var key = List<numbers.Number>()
+  while not tables.has(table, key) { key.push(tables.list(table, key)[0]) }
+  tables.remove(table, key)
+  expect run(edit opened) fails Damaged { .. }
 }
 
 test "a stray row in any table of the graph or the summary is reported" {
