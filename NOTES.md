@@ -20,3 +20,14 @@ SPEC.md is a brief, so these were decided here. The owner may want another answe
 6. A damaged page is reported, and never turned into a wrong answer.
 
 ## Other rules
+- Names and types are UTF-8 of any length, without control characters. They're compared and sorted
+  by their bytes, so case and the spaces inside a type matter.
+- Edits skip blank lines, and lines that begin with `#`. They're applied in order, so an element has
+  to be put before it's linked.
+- An edit other than `put` that names an unknown element refuses the whole batch.
+- A query with no matches, or with a type that no element has, prints nothing and exits with 0.
+- The depth is from 0 to 65,535. It only affects speed and size, and never a query's answer.
+- A command waits while an edit has the store, and an edit waits for all others.
+- If a change is journaled but can't be copied into the pages, as on a full disk, the command warns
+  and exits with 0. The change is saved, and the next edit, even an empty one, finishes it.
+- Freed pages are used again, but the file doesn't shrink. It holds at most 2^32 pages, or 16 TiB.
