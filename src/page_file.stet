@@ -68,9 +68,9 @@ pub type Committed = copied | only_journaled(io.Error)
 // If it fails, the commit has either taken effect in full or not at all.
 pub fn PageFile.commit(take self, take bodies: Map<PageNumber, List<u8>>) -> Committed {
   // Success means that the journal reached the disk, and no page is touched until it has.
-  claim if succeeds { io.save_with returned _ }
-  claim before io.File.write_at(_, _, _) { io.save_with returned _ }
-  claim before io.File.resize(_, _) { io.save_with returned _ }
+  claim if succeeds { io.save_with(durable: true) returned _ }
+  claim before io.File.write_at(_, _, _) { io.save_with(durable: true) returned _ }
+  claim before io.File.resize(_, _) { io.save_with(durable: true) returned _ }
 
   // The journal is only removed once all that was written to the pages has been synced.
   claim before io.remove(_, _) { io.File.sync returned _ }
