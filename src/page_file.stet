@@ -49,8 +49,8 @@ pub fn open(folder: Path, access: Access) -> PageFile {
 // Returns true if nothing has ever been committed.
 pub fn PageFile.is_empty(self) -> Bool { @journaled.is_empty() and @file.size() == 0 }
 
-// Returns a page's body, padded with zeros.
-pub fn PageFile.read(self, number: PageNumber) -> List<u8> {
+// Returns a page's body, padded with zeros. If a checksum is expected, the page has to have it.
+pub fn PageFile.read(self, number: PageNumber, expected: u32? = none) -> List<u8> {
   page = if @journaled.get(number) is some(journaled) {
     copy journaled
   } else {
@@ -58,6 +58,10 @@ pub fn PageFile.read(self, number: PageNumber) -> List<u8> {
   }
 
   if not is_intact(number, page) { fail damaged("page {number} has the wrong checksum") }
+  if expected is some(latest) and page.load_le32(0) != latest {
+    fail damaged("page {number} isn't the copy that was last written")
+  }
+
   copy page[checksum_size..]
 }
 
@@ -119,6 +123,9 @@ fn seal(number: PageNumber, body: [u8]) -> List<u8> {
   page.store_le32(0, checksum(number, page[checksum_size..]))
   page
 }
+
+// Returns the checksum that a page will have once this body is committed to it.
+pub fn checksum_of(number: PageNumber, body: [u8]) -> u32 { seal(number, body).load_le32(0) }
 
 fn is_intact(number: PageNumber, page: [u8]) -> Bool {
   page.load_le32(0) == checksum(number, page[checksum_size..])
