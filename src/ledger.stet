@@ -15,6 +15,10 @@ const sheet_tag = 'L'
 
 pub data Entry { page: PageNumber, checksum: u32 }
 
+pub fn Entry.of(page: PageNumber, body: [u8]) -> Entry {
+  Entry { page, checksum: page_file.checksum_of(page, body) }
+}
+
 // An unused entry is all zeros. It can't be mistaken for a used one, since page 0 is the header.
 fn Entry.is_blank(self) -> Bool { @page == 0 }
 
@@ -131,7 +135,7 @@ fn Ledger.write(edit self, earlier: Entry, take sheet: Sheet, edit writes: Write
 
   writes.bodies[page] = concat([[sheet_tag], sheet])
   @sheets[page] = sheet
-  Entry { page, checksum: page_file.checksum_of(page, writes.bodies[page]) }
+  Entry.of(page, writes.bodies[page])
 }
 
 // Reads every sheet, and returns the pages that hold them.

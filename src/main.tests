@@ -163,13 +163,54 @@ test "a damaged page is reported, or makes no difference to the answer" (positio
     with scenarios {
   with_site(() => {
     expect run_command("edit db", input: long_buttons("search-form", 8)) == CommandResult {}
-    var pages = scenarios.read_file_bytes("db/pages") else panic("the store was made")
+    var pages = read_pages()
     pages[Int(position) % pages.size] ^= max(flip, 1)
     scenarios.write_file("db/pages", pages)
 
     expect run_command("check db").exit_code == 4
-    answer = run_command(dialog_query)
-    expect answer == CommandResult { stdout: "close\n" }
-      or (answer.exit_code == 4 and answer.stdout == "")
+    expect_right_or_reported(dialog_query, CommandResult { stdout: "close\n" })
+  })
+}
+
+fn read_pages() -> List<u8> {
+  scenarios.read_file_bytes("db/pages") else panic("the store was made")
+}
+
+fn buttons(count: Int, kind: Str) -> Text {
+  List.filled_by(count, n => "put b{n} {kind}\n").join("")
+}
+
+// A read has to give the answer that it gave before the damage, or none at all.
+fn expect_right_or_reported(command: Str, right: CommandResult) {
+  answer = run_command(command)
+  expect answer == right or (answer.exit_code == 4 and answer.stdout == "")
+}
+
+test "an older copy of any page is reported, or makes no difference to the answer" with scenarios {
+  set_time_limit(120s)
+  scenarios.run(main, autostart: false, () => {
+    expect run_command("create db --depth 1") == CommandResult {}
+    expect run_command("edit db", input: buttons(3000, "unlabeled button")) == CommandResult {}
+    older = read_pages()
+    expect run_command("edit db", input: buttons(1500, "button")) == CommandResult {}
+    newer = read_pages()
+    reads = ["query db button", "query db 'unlabeled button'"]
+    answers = reads.map(command => run_command(command))
+    expect answers.all(answer => answer.stdout.lines().size == 1500)
+
+    var tried = 0
+    for at in 0..older.size by 4096 {
+      if older[at..at + 4096] == newer[at..at + 4096] { continue }
+      scenarios.write_file("db/pages", concat([
+        newer[..at],
+        older[at..at + 4096],
+        newer[at + 4096..],
+      ]))
+      expect run_command("check db").exit_code == 4
+      for i, command in reads { expect_right_or_reported(command, answers[i]) }
+      tried += 1
+    }
+
+    expect tried > 30
   })
 }

@@ -49,6 +49,9 @@ pub fn open(folder: Path, access: Access) -> PageFile {
 // Returns true if nothing has ever been committed.
 pub fn PageFile.is_empty(self) -> Bool { @journaled.is_empty() and @file.size() == 0 }
 
+// Counts the pages in the file itself, which may not have all of the journal's yet.
+pub fn PageFile.page_count(self) -> Int { @file.size().ceil_div(page_size) }
+
 // Returns a page's body, padded with zeros. If a checksum is expected, the page has to have it.
 pub fn PageFile.read(self, number: PageNumber, expected: u32? = none) -> List<u8> {
   page = if @journaled.get(number) is some(journaled) {

@@ -4,6 +4,7 @@ import bytes { Bytes }
 import io
 import lru { Lru }
 import ./damage { Damaged, damaged }
+import ./ledger { Entry, Ledger, Top, Writes }
 import ./node { Node }
 import ./page_file { Committed, PageFile, PageNumber }
 
@@ -12,19 +13,24 @@ const cache_pages = 16_384  // 64 MiB
 const header_page: PageNumber = 0
 pub const root_page: PageNumber = 1
 
-// The first byte of each page says what the rest holds.
+// The first byte of each page says what the rest holds. The ledger has a tag of its own.
 const header_tag = 'H'
 const node_tag = 'N'
 const free_tag = 'F'  // the number of the next free page
 
 // The header is never free, so its number ends the free list.
-data Header { page_count: u32, first_free: PageNumber = header_page }
+data Header {
+  page_count: u32,
+  first_free: PageNumber = header_page,
+  ledger: Top? = none,  // A store from before there were ledgers gets one at its next commit.
+}
 
 Header is Bytes { is_saved = true }
 
 pub type Pager {
   file: PageFile,
   header: Header,
+  ledger: Ledger?,
   cached: Lru<PageNumber, Node> = Lru.new(cache_pages, cache_pages),
   changed: Map<PageNumber, Node> = Map(),
   freed: Map<PageNumber, PageNumber> = Map(),  // each newly free page, and the next on the list
@@ -32,16 +38,28 @@ pub type Pager {
 
 // Starts a new file, whose root is an empty leaf.
 pub fn create(take file: PageFile) -> Pager {
-  var pager = Pager { file, header: Header { page_count: root_page + 1 } }
+  var pager = Pager {
+    file,
+    header: Header { page_count: root_page + 1 },
+    ledger: Ledger.new(Top {}),
+  }
+
   pager.changed[root_page] = Node.new(0)
   pager
 }
 
 pub fn open(take file: PageFile) -> Pager {
+  header = decode_header(file.read(header_page))
+
+  // The file never shrinks, so this is an older copy of the header. It may be one with no ledger.
+  if file.page_count() > header.page_count { fail damaged("the header is older than the file") }
+  Pager { file, ledger: header.ledger.map(top => Ledger.new(top)), header }
+}
+
+fn decode_header(body: [u8]) -> Header {
   var at = 0
-  header = bytes.try_decode_at<Header>(read_tagged(file, header_page, header_tag), edit at)
+  bytes.try_decode_at<Header>(untagged(header_page, body, header_tag), edit at)
     else fail damaged("the header can't be read")
-  Pager { file, header }
 }
 
 pub fn Pager.page_count(self) -> Int { @header.page_count }
@@ -51,7 +69,7 @@ pub fn Pager.read<T: Owned, E>(edit self, number: PageNumber, look: fn(Node) -> 
   if @changed.get(number) is some(node) { return look(node) }
   if @cached.lookup(number) is some(node) { return look(node) }
 
-  node = read_node(@file, number)
+  node = @read_node(number)
   seen = look(node)
   _ = @cached.put(number, node, weight: 1)
   seen
@@ -93,11 +111,11 @@ pub fn Pager.release(edit self, number: PageNumber) -> Node {
   node
 }
 
-fn Pager.next_free(self, number: PageNumber) -> PageNumber {
-  @freed.get(number) else read_tagged(@file, number, free_tag).load_le32(0)
+fn Pager.next_free(edit self, number: PageNumber) -> PageNumber {
+  @freed.get(number) else untagged(number, @read_body(number), free_tag).load_le32(0)
 }
 
-pub fn Pager.free_pages(self) -> List<PageNumber> {
+pub fn Pager.free_pages(edit self) -> List<PageNumber> {
   var pages = List<PageNumber>(), number = @header.first_free
   while number != header_page {
     if pages.size == @page_count() { fail damaged("the list of free pages has a cycle") }
@@ -108,24 +126,45 @@ pub fn Pager.free_pages(self) -> List<PageNumber> {
   pages
 }
 
+pub fn Pager.ledger_pages(edit self) -> List<PageNumber> {
+  if edit @ledger is some(ledger) { ledger.own_pages(@file) } else { [] }
+}
+
 pub fn Pager.commit(take self) -> Committed {
-  var bodies = Map<PageNumber, List<u8>>()
-  bodies[header_page] = concat([[header_tag], bytes.encode(@header)])
-  for number, next in @freed { bodies[number] = concat([[free_tag], next.le_bytes()]) }
+  var writes = Writes { bodies: Map(), page_count: @header.page_count }
+  for number, next in @freed {
+    writes.bodies[number] = concat([[free_tag], next.le_bytes()])
+  }
+
   for number, node in take @changed {
     var body: List<u8> = [node_tag]
     node.encode(edit body)
-    bodies[number] = body
+    writes.bodies[number] = body
   }
 
-  @file.commit(bodies)
+  var entries = writes.bodies.map((number, body) => Entry.of(number, body))
+  if @ledger is none {
+    for number in root_page..writes.page_count {
+      if not writes.bodies.has(number) { entries.push(Entry.of(number, @file.read(number))) }
+    }
+  }
+
+  var ledger = take @ledger else Ledger.new(Top {})
+  ledger.record(@file, entries, edit writes)
+  header = Header { ..@header, page_count: writes.page_count, ledger: ledger.top }
+  writes.bodies[header_page] = concat([[header_tag], bytes.encode(header)])
+  @file.commit(writes.bodies)
 }
 
-fn read_tagged(file: PageFile, number: PageNumber, tag: u8) -> List<u8> {
-  body = file.read(number)
-  copy body.strip_prefix([tag]) else fail damaged("page {number} is of the wrong kind")
+fn Pager.read_body(edit self, number: PageNumber) -> List<u8> {
+  if edit @ledger is some(ledger) { ledger.read(@file, number) } else { @file.read(number) }
 }
 
-fn read_node(file: PageFile, number: PageNumber) -> Node {
-  node.decode(read_tagged(file, number, node_tag)) else fail damaged("page {number} isn't a node")
+fn Pager.read_node(edit self, number: PageNumber) -> Node {
+  node.decode(untagged(number, @read_body(number), node_tag))
+    else fail damaged("page {number} isn't a node")
+}
+
+fn untagged(number: PageNumber, body: [u8], tag: u8) -> [u8] {
+  body.strip_prefix([tag]) else fail damaged("page {number} is of the wrong kind")
 }

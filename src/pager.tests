@@ -65,3 +65,83 @@ test "a page that has left the cache is read again" {
   pager.cached.set_limits(2, 2)
   for i in 0..9 { expect pager.copy_node(pages[i % 3]) == leaf(keys[i % 3]) }
 }
+
+fn put_back(older: [u8], number: PageNumber) {
+  (start, end) = (Int(number) * 4096, Int(number + 1) * 4096)
+  Fs.files["store/pages"][start..end].copy_from(older[start..end])
+}
+
+// Returns the file as it was before one leaf was changed, and another was freed for a second time.
+fn rewrite_two_pages(take pager: Pager) -> List<u8> {
+  _ = pager.release(3)
+  expect pager.commit() is :copied
+  older = copy Fs.files["store/pages"]
+
+  pager = reopened()
+  pager.edit_node(2) = leaf("new")
+  expect pager.allocate(leaf("new")) == 3
+  _ = pager.release(4)
+  _ = pager.release(3)
+  expect pager.commit() is :copied
+  older
+}
+
+// With more than 500 pages, the ledger has sheets outside the header.
+fn pager_with_leaves(count: Int) -> Pager {
+  var pager = new_pager()
+  for _ in 0..count { _ = pager.allocate(leaf("old")) }
+  pager
+}
+
+test "an older copy of a node or a free page is reported" {
+  older = rewrite_two_pages(pager_with_leaves(each(3, 600)))
+  put_back(older, 2)
+  put_back(older, 3)
+
+  var pager = reopened()
+  expect pager.copy_node(2) fails Damaged { problem: "page 2 isn't the copy that was last written" }
+  expect pager.free_pages() fails Damaged { problem: "page 3 isn't the copy that was last written" }
+}
+
+test "an older copy of the header doesn't vouch for newer pages" {
+  put_back(rewrite_two_pages(pager_with_leaves(each(3, 600))), header_page)
+  var pager = reopened()
+  expect pager.copy_node(2) fails Damaged { .. }
+}
+
+// Commits as the versions before the ledger did.
+fn commit_without_ledger(take pager: Pager) {
+  header = Header { page_count: pager.header.page_count }
+  var bodies = Map.of_pairs([(header_page, concat([[header_tag], bytes.encode(header)]))])
+  for number, node in pager.changed {
+    bodies[number] = [node_tag]
+    node.encode(edit bodies[number])
+  }
+
+  expect pager.file.commit(bodies) is :copied
+}
+
+test "a store with no ledger is read, and its next commit records every page" {
+  commit_without_ledger(pager_with_leaves(600))
+  older = copy Fs.files["store/pages"]
+  var pager = reopened()
+  expect pager.copy_node(601) == leaf("old") and pager.ledger_pages().is_empty()
+  pager.edit_node(2) = leaf("new")
+  expect pager.commit() is :copied
+
+  put_back(older, 2)
+  pager = reopened()
+  expect pager.ledger_pages() == [602, 603]
+  for page in 3..u32(602) { expect pager.copy_node(page) == leaf("old") }
+  expect pager.copy_node(2) fails Damaged { problem: "page 2 isn't the copy that was last written" }
+  _ = take pager
+
+  put_back(older, header_page)
+  expect reopened() fails Damaged { problem: "the header is older than the file" }
+}
+
+test "the largest header fits in its page" {
+  top = Top { height: 3, sheet: List.filled(Top {}.sheet.size, u8(255)) }
+  header = Header { page_count: u32.max_value(), first_free: u32.max_value(), ledger: top }
+  expect 1 + bytes.encode(header).size <= page_file.body_size
+}

@@ -150,11 +150,12 @@ fn Tree.join_children(edit self, parent: PageNumber, slot: Int) {
 
 pub data PageCounts { total: Int, free: Int }
 
-// Reads every page. Fails unless all the keys are in order, and each page is in the tree or on the
-// free list exactly once.
+// Reads every page. Fails unless all the keys are in order, and each page is in the tree, the
+// ledger or the free list exactly once.
 pub fn Tree.verify(edit self) -> PageCounts {
   var pages = @pager.free_pages()
   free = pages.size
+  pages.append(@pager.ledger_pages())
   @verify_below(root, [], none, edit pages)
   if pages.size != @pager.page_count() - root_page
       or pages.sorted() != List.filled_by(pages.size, i => root_page + u32(i)) {
