@@ -1,4 +1,5 @@
 // These tests run the real main on a simulated machine.
+import random
 import server/scenarios {
   CommandResult, check_all_or_nothing, check_concurrent, run_command, start_command,
 }
@@ -212,5 +213,28 @@ test "an older copy of any page is reported, or makes no difference to the answe
     }
 
     expect tried > 30
+  })
+}
+
+// Nothing in a store can tell that all of it was put back, so that's the one way to an older
+// answer.
+test "older copies of many pages never give a mix of two answers" (seed: u64) with scenarios {
+  with_site(() => {
+    var rng = random.new(seed)
+    expect run_command("edit db", input: long_buttons("search-form", 8)) == CommandResult {}
+    older = read_pages()
+    older_answers = state_commands.map(command => run_command(command))
+    expect run_command("edit db", input: Change.all[rng.below(4)].edits) == CommandResult {}
+    var pages = read_pages()
+    newer_answers = state_commands.map(command => run_command(command))
+
+    percent = rng.below(101)
+    for at in 0..older.size by 4096 {
+      if rng.below(100) < percent { pages[at..at + 4096].copy_from(older[at..at + 4096]) }
+    }
+
+    scenarios.write_file("db/pages", pages)
+    answers = if pages[..4096] == older[..4096] { older_answers } else { newer_answers }
+    for i, command in state_commands { expect_right_or_reported(command, answers[i]) }
   })
 }

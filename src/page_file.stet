@@ -68,6 +68,13 @@ pub fn PageFile.read(self, number: PageNumber, expected: u32? = none) -> List<u8
   copy page[checksum_size..]
 }
 
+// Returns the body that the journal stands in for, if the file has a whole one.
+pub fn PageFile.read_superseded(self, number: PageNumber) -> List<u8>? {
+  if not @journaled.has(number) { return none }
+  page = try @file.read_exact(offset(number), page_size)
+  if is_intact(number, page) { some(copy page[checksum_size..]) } else { none }
+}
+
 // What became of a commit that has taken effect.
 pub type Committed = copied | only_journaled(io.Error)
 

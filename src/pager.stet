@@ -23,6 +23,7 @@ data Header {
   page_count: u32,
   first_free: PageNumber = header_page,
   ledger: Top? = none,  // A store from before there were ledgers gets one at its next commit.
+  commit_count: Int = 0,
 }
 
 Header is Bytes { is_saved = true }
@@ -53,6 +54,11 @@ pub fn open(take file: PageFile) -> Pager {
 
   // The file never shrinks, so this is an older copy of the header. It may be one with no ledger.
   if file.page_count() > header.page_count { fail damaged("the header is older than the file") }
+  if file.read_superseded(header_page) is some(body)
+      and decode_header(body).commit_count > header.commit_count {
+    fail damaged("the journal is older than the pages")
+  }
+
   Pager { file, ledger: header.ledger.map(top => Ledger.new(top)), header }
 }
 
@@ -151,7 +157,13 @@ pub fn Pager.commit(take self) -> Committed {
 
   var ledger = take @ledger else Ledger.new(Top {})
   ledger.record(@file, entries, edit writes)
-  header = Header { ..@header, page_count: writes.page_count, ledger: ledger.top }
+  header = Header {
+    page_count: writes.page_count,
+    first_free: @header.first_free,
+    ledger: ledger.top,
+    commit_count: @header.commit_count + 1,
+  }
+
   writes.bodies[header_page] = concat([[header_tag], bytes.encode(header)])
   @file.commit(writes.bodies)
 }

@@ -109,6 +109,24 @@ test "an older copy of the header doesn't vouch for newer pages" {
   expect pager.copy_node(2) fails Damaged { .. }
 }
 
+test "a journal that comes back after a later commit is reported" {
+  expect pager_with_leaves(3).commit() is :copied
+  var pager = reopened()
+  pager.edit_node(4) = leaf("first")
+  Fs.max_file_size = 3 * 4096  // There's room for the journal, but not to write page 4.
+  expect pager.commit() is :only_journaled(_)
+  Fs.max_file_size = 1 << 30
+  journal = copy Fs.files["store/journal"]
+
+  pager = reopened()
+  expect pager.copy_node(4) == leaf("first")
+  pager.edit_node(4) = leaf("second")
+  expect pager.commit() is :copied
+
+  Fs.files["store/journal"] = journal
+  expect reopened() fails Damaged { problem: "the journal is older than the pages" }
+}
+
 // Commits as the versions before the ledger did.
 fn commit_without_ledger(take pager: Pager) {
   header = Header { page_count: pager.header.page_count }
@@ -142,6 +160,7 @@ test "a store with no ledger is read, and its next commit records every page" {
 
 test "the largest header fits in its page" {
   top = Top { height: 3, sheet: List.filled(Top {}.sheet.size, u8(255)) }
-  header = Header { page_count: u32.max_value(), first_free: u32.max_value(), ledger: top }
+  most = u32.max_value()
+  header = Header { page_count: most, first_free: most, ledger: top, commit_count: Int.max_value() }
   expect 1 + bytes.encode(header).size <= page_file.body_size
 }
