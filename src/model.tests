@@ -4,7 +4,7 @@ import ./store { Edit }
 
 pub type Model {
   pub readonly types: Map<Text, Text> = Map(),
-  pub readonly links: List<(Text, Text)> = [],
+  pub readonly links: Set<(Text, Text)> = Set(),
 }
 
 pub fn Model.new() -> Model { Model {} }
@@ -17,37 +17,44 @@ pub fn Model.apply(edit self, change: Edit) {
       _ = @types.swap_remove(name)
       @links.retain(((parent, child)) => parent != name and child != name)
     }
-    :link(parent, child) => @links.push_unique((parent, child))
-    :unlink(parent, child) => @links.retain(link => link != (parent, child))
+    :link(parent, child) => @links.add((parent, child))
+    :unlink(parent, child) => { _ = @links.swap_remove((parent, child)) }
   }
-}
-
-fn Model.parents(self, name: Str) -> List<Text> {
-  @links.filter(link => link.1 == name).map(link => link.0)
 }
 
 // Elements belong together if they have the same type, and their parents fall in the same groups
 // of the level before.
 pub fn Model.partition(self, level: Int) -> List<List<Text>> {
   coarser = if level > 0 { @partition(level - 1) } else { [] }
-  by_surroundings = @types.keys().sorted().group_by(name => {
-    parents = @parents(name)
-    (@types[name], coarser.map(group => parents.any(parent => group.has(parent))))
-  })
+  var group_of = Map<Text, Int>()
+  for index, group in coarser {
+    for name in group { group_of[name] = index }
+  }
+
+  var above = Map.of(@types.keys(), name => (name, Set<Int>()))
+  if level > 0 {
+    for (parent, child) in @links { above[child].add(group_of[parent]) }
+  }
+
+  by_surroundings =
+    @types.keys().sorted().group_by(name => (@types[name], above[name].keys().sorted()))
 
   by_surroundings.values().sorted()
 }
 
 // Walks the whole graph, and returns the names at the end of the path.
 pub fn Model.walk(self, path: [Text]) -> List<Text> {
-  var reached = @types.keys().filter(name => @types[name] == path[0])
+  var reached = Set.of(@types.keys().filter(name => @types[name] == path[0]))
   for kind in path[1..] {
-    reached = @types.keys().filter(name => {
-      @types[name] == kind and @parents(name).any(parent => reached.has(parent))
-    })
+    var next = Set<Text>()
+    for (parent, child) in @links {
+      if reached.has(parent) and @types[child] == kind { next.add(child) }
+    }
+
+    reached = next
   }
 
-  reached.sorted()
+  reached.keys().sorted()
 }
 
 pub const kinds: List<Text> = ["dialog", "form", "unlabeled button"]
@@ -68,7 +75,7 @@ pub fn Model.random_edit(self, edit rng: random.Rng, name_count: Int) -> Edit {
     1 => :put(a, kind)
     2 => :unlink(a, b)
     3..=6 if @links.size > name_count / 2 => {
-      (parent, child) = @links[rng.below(@links.size)]
+      (parent, child) = @links.keys()[rng.below(@links.size)]
       :unlink(parent, child)
     }
     else => :link(a, b)
