@@ -1,4 +1,6 @@
 // A signature is what the members of a group have in common. No two groups have the same one.
+part proofs/signature
+
 import ./damage { damaged }
 import ./numbers { Number }
 
@@ -16,13 +18,14 @@ pub type Surroundings {
   pub readonly own_type: Group,       // the members' group at level 0
   pub readonly parents: List<Group>,  // their parents' groups, one level lower
 }
+  claim @level > 0
+  claim every i in 1..@parents.size { @parents[i - 1] < @parents[i] }
 
 // The order of an element's parents makes no difference, and nor does how many share a group.
 pub fn surroundings(level: Level, own_type: Group, take parents: List<Group>) -> Surroundings {
   require level > 0
   claim result.level == level and result.own_type == own_type
   claim every group: Group { result.parents.has(group) == (old parents).has(group) }
-  claim every i in 1..result.parents.size { result.parents[i - 1] < result.parents[i] }
 
   parents.sort()
   parents.dedup()
@@ -58,7 +61,18 @@ pub fn Signature.level(self) -> Level {
 }
 
 // Groups are looked up by these bytes, so the format is spelled out here and must never change.
+pub spec fn Signature.spelled(self) -> [u8] {
+  match self {
+    :of_type(name) => numbers.spelled(0) + name.bytes
+    :surrounded(around) => numbers.spelled(around.level)
+      + numbers.spelled(around.own_type.id)
+      + numbers.all_spelled(around.parents.map(parent => parent.id))
+  }
+}
+
 pub fn Signature.encode(self) -> List<u8> {
+  claim result == @spelled()
+
   var out = numbers.encode([@level()])
   match self {
     :of_type(name) => out.extend(name)
@@ -72,6 +86,10 @@ pub fn Signature.encode(self) -> List<u8> {
 }
 
 pub fn decode(bytes: [u8]) -> Signature {
+  claim every written: Signature {
+    if bytes == written.spelled() { succeeds and result == written }
+  }
+
   (first, rest) = numbers.split_first(bytes)
   level = Level.of(first) else fail damaged("a group's level is too high")
   if level == 0 {
@@ -79,8 +97,23 @@ pub fn decode(bytes: [u8]) -> Signature {
   }
 
   (own_type, parents) = numbers.split_first(rest)
-  :surrounded(surroundings(level, Group { id: own_type }, numbers.decode(parents)
-    .map(id => Group { id })))
+  groups = numbers.decode(parents).map(id => Group { id })
+  spec listed = groups
+  around = surroundings(level, Group { id: own_type }, groups)
+  prove every written: Signature {
+    if bytes == written.spelled() { written == :surrounded(around) }
+  } by {
+    prove level == written.level()
+    if written is :surrounded(its) {
+      ids = its.parents.map(parent => parent.id)
+      prove rest == numbers.spelled(its.own_type.id) + numbers.all_spelled(ids)
+      prove own_type == its.own_type.id and parents == numbers.all_spelled(ids)
+      prove listed == its.parents
+      same_members_sorted(around.parents, its.parents, (x, y) => x < y)
+    }
+  }
+
+  :surrounded(around)
 }
 
 test "a signature reads back" (name: Text, level: Level, own_type: Group, parents: List<Group>) {

@@ -1,5 +1,7 @@
 // The store's tables, which all share one tree. A row's key is its table's code and a few numbers,
 // so the rows that begin with the same numbers lie together, on as few pages as they need.
+part proofs/tables
+
 import ./damage { damaged }
 import ./node { max_value_size }
 import ./numbers { Number }
@@ -38,6 +40,8 @@ pub fn Tables.new_id(edit self) -> Number {
 }
 
 fn encode_key(table: Table, key: [Number]) -> List<u8> {
+  claim result == [table.code] + numbers.all_spelled(key)
+
   var bytes = List<u8>()
   bytes.reserve(1 + 8 * key.size)
   bytes.push(table.code)
