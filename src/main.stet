@@ -9,6 +9,7 @@ import ./query
 import ./signature { Level }
 import ./store { Edit, OpenError }
 import ./verify
+import ./pager
 
 // Keeps a graph of elements, grouped by their surroundings, and answers path queries.
 type Command =
@@ -43,6 +44,14 @@ claim never uses files except [
   io.make_folders,
   io.open_to_write,
   page_file.PageFile.commit,
+]
+
+// Pages are read against the ledger, except for the header, and to make an older store's ledger.
+claim never uses page_file.PageFile.read except [
+  pager.Pager.read_body,
+  pager.Pager.ledger_pages,
+  pager.Pager.commit,
+  pager.open,
 ]
 
 fn main() -> u8 {

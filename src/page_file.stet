@@ -4,6 +4,8 @@
 // the moment it takes effect. It then copies them into the file `pages`, and removes the journal.
 // A journal that a crash left behind is read in place of the pages that it covers, and the next
 // commit carries it along. So recovery has no steps of its own, and a reader never writes.
+part proofs/page_file
+
 import crc
 import io
 import ./damage { damaged }
@@ -37,6 +39,11 @@ pub fn create(folder: Path) {
 
 // Waits until no writer has the store open, and for a writer, until no reader has either.
 pub fn open(folder: Path, access: Access) -> PageFile {
+  // Nothing is opened or read until the store is locked, and a writer's lock isn't shared.
+  claim before io.open(_) { io.lock returned _ }
+  claim before read_journal(_) { io.lock returned _ }
+  claim before io.open_to_write(_, _, _) { io.lock(shared: false) returned _ }
+
   lock = io.lock("{folder}/", shared: access is :read)
   file = match access {
     :read => io.open("{folder}/pages")
@@ -54,6 +61,13 @@ pub fn PageFile.page_count(self) -> Int { @file.size().ceil_div(page_size) }
 
 // Returns a page's body, padded with zeros. If a checksum is expected, the page has to have it.
 pub fn PageFile.read(self, number: PageNumber, expected: u32? = none) -> List<u8> {
+  claim if succeeds and expected is some(latest) { checksum(number, result) == latest }
+
+  // The journal's copy of a page always wins.
+  claim if succeeds and @journaled.get(number) is some(page) {
+    page.size == page_size and result == page[checksum_size..]
+  }
+
   page = if @journaled.get(number) is some(journaled) {
     copy journaled
   } else {
@@ -86,6 +100,31 @@ pub fn PageFile.commit(take self, take bodies: Map<PageNumber, List<u8>>) -> Com
   claim before io.File.write_at(_, _, _) { io.save_with(durable: true) returned _ }
   claim before io.File.resize(_, _) { io.save_with(durable: true) returned _ }
 
+  // The journal holds the new pages and those of any journal that it replaces, and no others.
+  claim before save_journal(_, saved) {
+    every number: PageNumber {
+      if (old bodies).get(number) is some(body) {
+        saved.get(number) is some(page) and is_sealed(number, body, page)
+      } else {
+        saved.get(number) == (old @journaled).get(number)
+      }
+    }
+  }
+
+  // Nothing is written but the journal's pages, each in its place, and all of them before the sync.
+  claim save_journal.calls.size <= 1
+  claim before io.File.write_at(_, at, page) {
+    any save_journal(_, saved) returned _ {
+      any number, journaled in saved { at == Int(number) * page_size and page == journaled }
+    }
+  }
+
+  claim before io.File.sync(_) {
+    every save_journal(_, saved) returned _ {
+      every number, page in saved { is_written(number, page) }
+    }
+  }
+
   // The journal is only removed once all that was written to the pages has been synced.
   claim before io.remove(_, _) { io.File.sync returned _ }
   claim before io.File.write_at(_, _, _) { not io.File.sync called }
@@ -98,7 +137,15 @@ pub fn PageFile.commit(take self, take bodies: Map<PageNumber, List<u8>>) -> Com
   save_journal(@folder, pages)
   {
     if is_recovering { cut_journaled_tail(@file, pages) }
-    for number in pages.keys().sorted() { @file.write_at(offset(number), pages[number]) }
+    numbers = pages.keys().sorted()
+    for at, number in numbers {
+      invariant every i in 0..at {
+        pages.has(numbers[i]) and is_written(numbers[i], pages[numbers[i]])
+      }
+
+      @file.write_at(offset(number), pages[number])
+    }
+
     @file.sync()
 
     // If a power cut brings this journal back, it only repeats what the pages hold.
@@ -110,9 +157,25 @@ pub fn PageFile.commit(take self, take bodies: Map<PageNumber, List<u8>>) -> Com
   :copied
 }
 
+spec fn is_written(number: PageNumber, page: [u8]) -> Bool {
+  any io.File.write_at(_, at, written) returned _ {
+    at == Int(number) * page_size and written == page
+  }
+}
+
 // Blocks that were added to a file before a failed sync may never reach the disk, even if they're
 // written again. So this cuts off the end of the file, as far as the journal can put it back.
 fn cut_journaled_tail(file: io.File, pages: Map<PageNumber, List<u8>>) {
+  claim before io.File.resize(_, end) {
+    any io.File.size(_) returned size {
+      every number: PageNumber {
+        if end < (Int(number) + 1) * page_size and Int(number) * page_size < size {
+          pages.has(number)
+        }
+      }
+    }
+  }
+
   var kept = u32(file.size().ceil_div(page_size))
   while kept > 0 and pages.has(kept - 1) { kept -= 1 }
   file.resize(offset(kept))
@@ -125,8 +188,18 @@ fn checksum(number: PageNumber, body: [u8]) -> u32 {
   crc.crc32c(crc.crc32c(0, number.le_bytes()), body)
 }
 
+// The page has this body, padded with zeros, and a checksum that passes.
+spec fn is_sealed(number: PageNumber, body: [u8], page: List<u8>) -> Bool {
+  page.size == page_size
+    and body.size <= body_size
+    and is_intact(number, page)
+    and page[checksum_size..checksum_size + body.size] == body
+    and every i in checksum_size + body.size..page_size { page[i] == 0 }
+}
+
 fn seal(number: PageNumber, body: [u8]) -> List<u8> {
   require body.size <= body_size
+  claim is_sealed(number, body, result)
 
   var page = List.filled(page_size, u8(0))
   page[checksum_size..checksum_size + body.size].copy_from(body)
@@ -138,29 +211,71 @@ fn seal(number: PageNumber, body: [u8]) -> List<u8> {
 pub fn checksum_of(number: PageNumber, body: [u8]) -> u32 { seal(number, body).load_le32(0) }
 
 fn is_intact(number: PageNumber, page: [u8]) -> Bool {
+  require page.size == page_size
+  claim never panics
+
   page.load_le32(0) == checksum(number, page[checksum_size..])
 }
 
 fn save_journal(folder: Path, pages: Map<PageNumber, List<u8>>) {
-  io.save_with("{folder}/journal", add => {
-    add(u32(pages.size).le_bytes())
-    for number, page in pages {
-      add(number.le_bytes())
-      add(page)
+  io.save_with("{folder}/journal", add => encode_journal(pages, add))
+}
+
+fn encode_journal<E>(pages: Map<PageNumber, List<u8>>, add: fn([u8]) fails E) {
+  add(u32(pages.size).le_bytes())
+  for number, page in pages {
+    add(number.le_bytes())
+    add(page)
+  }
+}
+
+fn read_journal(folder: Path) -> Map<PageNumber, List<u8>> {
+  // A journal is only passed over if it's missing, and not if it can't be read.
+  claim if succeeds {
+    decode_journal returned _ or io.read failed io.Error { reason: :missing, .. }
+  }
+
+  journal = io.read("{folder}/journal") catch io.Error { reason: :missing, .. } { return Map() }
+  decode_journal(journal)
+}
+
+// These bytes are a journal of these pages, and the pages are whole.
+spec fn is_journal_of(journal: [u8], pages: Map<PageNumber, List<u8>>) -> Bool {
+  journal.size == count_size + pages.size * record_size
+    and journal.load_le32(0) == pages.size
+    and every i, entry in pages.entry_list() {
+      at = count_size + i * record_size
+      journal.load_le32(at) == entry.key and journal[at + 4..at + record_size] == entry.value
     }
-  })
+}
+
+spec fn are_whole(pages: Map<PageNumber, List<u8>>) -> Bool {
+  every number, page in pages { page.size == page_size and is_intact(number, page) }
 }
 
 // A crash can't leave part of a journal, so one that doesn't add up has been damaged since.
-fn read_journal(folder: Path) -> Map<PageNumber, List<u8>> {
+fn decode_journal(journal: [u8]) -> Map<PageNumber, List<u8>> {
+  claim if succeeds { are_whole(result) }
+  claim every saved: Map<PageNumber, List<u8>> {
+    if are_whole(saved) and is_journal_of(journal, saved) {
+      succeeds and result.entry_list() == saved.entry_list()
+    }
+  }
+
   var pages = Map<PageNumber, List<u8>>()
-  journal = io.read("{folder}/journal") catch io.Error { reason: :missing, .. } { return pages }
   count = journal.le32(0) else fail damaged("the journal has the wrong size")
   if journal.size != count_size + Int(count) * record_size {
     fail damaged("the journal has the wrong size")
   }
 
-  for record in journal[count_size..].chunks(record_size) {
+  for i in 0..Int(count) {
+    invariant every saved: Map<PageNumber, List<u8>> {
+      if are_whole(saved) and is_journal_of(journal, saved) {
+        pages.entry_list() == saved.entry_list()[..i]
+      }
+    }
+
+    record = journal[count_size + i * record_size..][..record_size]
     number = record.load_le32(0)
     if not is_intact(number, record[4..]) { fail damaged("the journal has a wrong checksum") }
     pages[number] = copy record[4..]

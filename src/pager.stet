@@ -169,6 +169,9 @@ pub fn Pager.commit(take self) -> Committed {
 }
 
 fn Pager.read_body(edit self, number: PageNumber) -> List<u8> {
+  // If there's a ledger, no page or sheet is read without a checksum to compare with.
+  claim before PageFile.read(_, _, expected) { expected is not none or old @ledger is none }
+
   if edit @ledger is some(ledger) { ledger.read(@file, number) } else { @file.read(number) }
 }
 
