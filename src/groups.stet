@@ -6,16 +6,102 @@ import ./damage { damaged }
 import ./dictionary { Dictionary }
 import ./graph { Element }
 import ./numbers { Number }
+import ./rows { Row, Rows, size_is_zero_when_empty }
 import ./signature { Group, Level, Signature }
 import ./tables { Tables }
 
 const signatures = Dictionary { texts: :group_signatures, by_hash: :groups_by_hash }
 
+// The summary's tables agree with each other, and no two groups have the same signature.
+pub spec fn is_sound(rows: Rows) -> Bool {
+  are_defined(rows) and are_members_listed(rows) and every group, _ in rows.summary.signatures {
+    rows.number(Row { table: :group_sizes, first: group.id }) is some(size)
+      and size == rows.summary.size(group)
+  }
+}
+
+spec fn are_defined(rows: Rows) -> Bool {
+  opaque
+  known = rows.summary.signatures
+  signatures.is_indexed(rows)
+    and (every group: Group {
+      if known.get(group) is some(its) {
+        group.id < rows.next_id() and rows.text(:group_signatures, group.id) == its.spelled()
+      } else {
+        rows.text(:group_signatures, group.id) is none
+      }
+    })
+    and (every a: Group {
+      every b: Group {
+        if known.has(a) and known.get(a) == known.get(b) { a == b }
+      }
+    })
+    and every row: Row {
+      if row.table is :group_links {
+        rows.has(row) == (known.get(Group { id: row.third }) is some(its) and is_link_to(its, row))
+      }
+    }
+}
+
+// A group with this signature is linked from the row's parent group, under the row's type.
+pub spec fn is_link_to(its: Signature, row: Row) -> Bool {
+  its is :surrounded(around)
+    and around.own_type.id == row.second
+    and around.parents.has(Group { id: row.first })
+}
+
+// An element is a member of the group that it's placed in at each level, and of no other.
+spec fn are_members_listed(rows: Rows) -> Bool {
+  opaque
+  summary = rows.summary
+  (every level: Level {
+    every element: Element {
+      placement = rows.number(Row { table: :placements, first: level, second: element.id })
+      if summary.group_of(level, element) is some(group) {
+        placement == group.id
+          and summary.signatures.get(group) is some(its)
+          and its.level() == level
+      } else {
+        placement is none
+      }
+    }
+  })
+    and every group: Group {
+      every element: Element {
+        rows.has(Row { table: :members, first: group.id, second: element.id })
+          == summary.is_member(group, element)
+      }
+    }
+}
+
+pub proof fn is_unaffected(rows: Rows, before: Rows) {
+  require is_sound(before), rows.only_graph_changed(before)
+  claim is_sound(rows)
+}
+
 pub fn find(edit tables: Tables, wanted: Signature) -> Group? {
+  claim if succeeds and tables.reads_agree { old tables.reads_agree }
+  claim if succeeds and tables.reads_agree and are_defined(tables.rows) {
+    every group: Group {
+      (result == group) == (tables.rows.summary.signatures.get(group) == wanted)
+    }
+  }
+
+  prove every other: Signature {
+    if other.spelled() == wanted.spelled() { other == wanted }
+  } by {
+    signature.spelled_apart(other, wanted)
+  }
+
   Group { id: try signatures.find(edit tables, wanted.encode()) }
 }
 
 pub fn signature_of(edit tables: Tables, group: Group) -> Signature {
+  claim if succeeds and tables.reads_agree { old tables.reads_agree }
+  claim if succeeds and tables.reads_agree and are_defined(tables.rows) {
+    tables.rows.summary.signatures.get(group) == result
+  }
+
   signature.decode(signatures.text(edit tables, group.id))
 }
 
@@ -32,24 +118,56 @@ pub fn all(edit tables: Tables) -> List<Group> {
 }
 
 pub fn size(edit tables: Tables, group: Group) -> Number {
+  claim if succeeds and tables.reads_agree { old tables.reads_agree }
+  claim if succeeds and tables.reads_agree {
+    tables.rows.number(Row { table: :group_sizes, first: group.id }) == result
+  }
+
   tables.number(:group_sizes, [group.id]) else fail damaged("a group has no size")
 }
 
 pub fn members(edit tables: Tables, group: Group) -> List<Element> {
+  claim if succeeds and tables.reads_agree { old tables.reads_agree }
+  claim if succeeds and tables.reads_agree and is_sound(tables.rows) {
+    every element: Element {
+      result.has(element) == tables.rows.summary.is_member(group, element)
+    }
+  }
+
   tables.list(:members, [group.id]).map(id => Element { id })
 }
 
 // Returns the groups of the next level that have this type, and that `parent` links to.
 pub fn below(edit tables: Tables, parent: Group, child_type: Group) -> List<Group> {
+  claim if succeeds and tables.reads_agree { old tables.reads_agree }
+  claim if succeeds and tables.reads_agree and is_sound(tables.rows) {
+    every group: Group {
+      result.has(group)
+        == (tables.rows.summary.signatures.get(group) is some(:surrounded(around))
+          and around.own_type == child_type
+          and around.parents.has(parent))
+    }
+  }
+
   tables.list(:group_links, [parent.id, child_type.id]).map(id => Group { id })
 }
 
 // Returns none for an element that was added in this batch, until it's placed at this level.
 pub fn placement(edit tables: Tables, level: Level, element: Element) -> Group? {
+  claim if succeeds and tables.reads_agree { old tables.reads_agree }
+  claim if succeeds and tables.reads_agree and is_sound(tables.rows) {
+    result == tables.rows.summary.group_of(level, element)
+  }
+
   Group { id: try tables.number(:placements, [level, element.id]) }
 }
 
 pub fn group_of(edit tables: Tables, level: Level, element: Element) -> Group {
+  claim if succeeds and tables.reads_agree { old tables.reads_agree }
+  claim if succeeds and tables.reads_agree and is_sound(tables.rows) {
+    tables.rows.summary.group_of(level, element) == result
+  }
+
   placement(edit tables, level, element)
     else fail damaged("an element has no group at level {level}")
 }
@@ -57,23 +175,75 @@ pub fn group_of(edit tables: Tables, level: Level, element: Element) -> Group {
 // Makes an empty group, with a signature that no group has. Ids are never used twice, so a
 // signature that still names a dropped group can't be mistaken for a current one.
 pub fn create(edit tables: Tables, new: Signature) -> Group {
+  proved require if tables.reads_agree {
+    is_sound(tables.rows) and not tables.rows.summary.is_taken(new)
+  }
+
+  claim if succeeds and tables.reads_agree { old tables.reads_agree }
+  claim if succeeds and tables.reads_agree {
+    is_sound(tables.rows)
+      and tables.rows.only_summary_changed(old tables.rows)
+      and not (old tables.rows.summary).signatures.has(result)
+      and tables.rows.summary.is_redefined(old tables.rows.summary, result, new)
+  }
+
   group = Group { id: tables.new_id() }
+  proof size_is_zero_when_empty(tables.rows.summary, group)
   define(edit tables, group, new)
   tables.put_number(:group_sizes, [group.id], 0)
+  prove if tables.reads_agree {
+    not (old tables.rows.summary).signatures.has(group) and tables.rows.summary.size(group) == 0
+  }
+
+  prove if tables.reads_agree { are_defined(tables.rows) }
+  proof if tables.reads_agree { members_are_unaffected(tables.rows, old tables.rows, group) }
   group
 }
 
 // Gives a group a signature that no group has. It keeps its id and its members.
 pub fn redefine(edit tables: Tables, group: Group, new: Signature) {
+  proved require if tables.reads_agree {
+    is_sound(tables.rows)
+      and not tables.rows.summary.is_taken(new)
+      and tables.rows.summary.level_of(group) == new.level()
+  }
+
+  claim if succeeds and tables.reads_agree { old tables.reads_agree }
+  claim if succeeds and tables.reads_agree {
+    is_sound(tables.rows)
+      and tables.rows.only_summary_changed(old tables.rows)
+      and tables.rows.summary.is_redefined(old tables.rows.summary, group, new)
+  }
+
   undefine(edit tables, group)
   define(edit tables, group, new)
 }
 
 // Puts elements in a group of this level. They must have left their old one.
 pub fn join(edit tables: Tables, level: Level, group: Group, elements: [Element]) {
-  for element in elements {
-    tables.add(:members, [group.id, element.id])
-    tables.put_number(:placements, [level, element.id], group.id)
+  proved require if tables.reads_agree {
+    is_sound(tables.rows)
+      and tables.rows.summary.level_of(group) == level
+      and elements.all_distinct(element => element)
+      and every element in elements { tables.rows.summary.group_of(level, element) is none }
+  }
+
+  claim if succeeds and tables.reads_agree { old tables.reads_agree }
+  claim if succeeds and tables.reads_agree {
+    is_sound(tables.rows)
+      and tables.rows.only_summary_changed(old tables.rows)
+      and tables.rows.summary.is_moved(old tables.rows.summary, level, elements, group)
+      and identical(tables.rows.summary.signatures, (old tables.rows.summary).signatures)
+  }
+
+  for at, element in elements {
+    invariant if tables.reads_agree {
+      is_partway(tables.rows, old tables.rows, group)
+        and tables.rows.summary.is_moved(old tables.rows.summary, level, elements[..at], group)
+        and tables.rows.summary.size(group) == (old tables.rows.summary).size(group) + at
+    }
+
+    add_member(edit tables, level, group, element)
   }
 
   tables.put_number(:group_sizes, [group.id], size(edit tables, group) + elements.size)
@@ -81,9 +251,33 @@ pub fn join(edit tables: Tables, level: Level, group: Group, elements: [Element]
 
 // Takes members out of a group of this level, and drops the group if that empties it.
 pub fn leave(edit tables: Tables, level: Level, group: Group, elements: [Element]) {
-  for element in elements {
-    tables.remove(:members, [group.id, element.id])
-    tables.remove(:placements, [level, element.id])
+  proved require if tables.reads_agree {
+    is_sound(tables.rows)
+      and tables.rows.summary.level_of(group) == level
+      and elements.all_distinct(element => element)
+      and every element in elements { tables.rows.summary.group_of(level, element) == group }
+  }
+
+  claim if succeeds and tables.reads_agree { old tables.reads_agree }
+  claim if succeeds and tables.reads_agree {
+    is_sound(tables.rows)
+      and tables.rows.only_summary_changed(old tables.rows)
+      and tables.rows.summary.is_moved(old tables.rows.summary, level, elements, none)
+      and every other: Group {
+        tables.rows.summary.signatures.get(other) == (old tables.rows.summary).signatures.get(other)
+          or (other == group and not tables.rows.summary.signatures.has(group))
+      }
+  }
+
+  for at, element in elements {
+    invariant if tables.reads_agree {
+      old tables.reads_agree
+        and is_partway(tables.rows, old tables.rows, group)
+        and tables.rows.summary.is_moved(old tables.rows.summary, level, elements[..at], none)
+        and tables.rows.summary.size(group) == (old tables.rows.summary).size(group) - at
+    }
+
+    remove_member(edit tables, level, group, element)
   }
 
   left = Number.of(size(edit tables, group) - elements.size)
@@ -91,26 +285,191 @@ pub fn leave(edit tables: Tables, level: Level, group: Group, elements: [Element
   if left > 0 {
     tables.put_number(:group_sizes, [group.id], left)
   } else {
+    proof size_is_zero_when_empty(tables.rows.summary, group)
+    spec emptied = tables.rows
     tables.remove(:group_sizes, [group.id])
     undefine(edit tables, group)
+    proof if tables.reads_agree { members_are_unaffected(tables.rows, emptied, group) }
+    prove if tables.reads_agree { is_sound(tables.rows) }
   }
 }
 
+// Takes an element out of its group at every level that it has one.
+pub fn leave_all(edit tables: Tables, depth: Level, element: Element) {
+  proved require if tables.reads_agree { is_sound(tables.rows) }
+  claim if succeeds and tables.reads_agree {
+    old tables.reads_agree and has_left(tables.rows, old tables.rows, element, depth + 1)
+  }
+
+  for done in 0..Int(depth) + 1 {
+    invariant if tables.reads_agree {
+      old tables.reads_agree and has_left(tables.rows, old tables.rows, element, done)
+    }
+
+    level = u16(done)
+    if placement(edit tables, level, element) is some(group) {
+      leave(edit tables, level, group, [element])
+    }
+  }
+}
+
+// An element has no group below the level `end`, and nothing else was touched.
+pub spec fn has_left(rows: Rows, before: Rows, leaver: Element, end: Int) -> Bool {
+  is_sound(rows) and rows.only_summary_changed(before) and every level: Level {
+    every element: Element {
+      if element == leaver and level < end {
+        rows.summary.group_of(level, element) is none
+      } else {
+        rows.summary.is_untouched(before.summary, level, element)
+      }
+    }
+  }
+}
+
+fn add_member(edit tables: Tables, level: Level, group: Group, element: Element) {
+  proved require if tables.reads_agree {
+    are_members_listed(tables.rows)
+      and tables.rows.summary.level_of(group) == level
+      and tables.rows.summary.group_of(level, element) is none
+  }
+
+  claim if succeeds and tables.reads_agree {
+    is_placed(tables.rows, old tables.rows, level, element, group)
+  }
+
+  tables.add(:members, [group.id, element.id])
+  tables.put_number(:placements, [level, element.id], group.id)
+  tables.note(proof_only(tables.rows.summary.with_placement(level, element, group)))
+}
+
+fn remove_member(edit tables: Tables, level: Level, group: Group, element: Element) {
+  proved require if tables.reads_agree {
+    are_members_listed(tables.rows) and tables.rows.summary.group_of(level, element) == group
+  }
+
+  claim if succeeds and tables.reads_agree {
+    old tables.reads_agree and is_placed(tables.rows, old tables.rows, level, element, none)
+  }
+
+  tables.remove(:members, [group.id, element.id])
+  tables.remove(:placements, [level, element.id])
+  tables.note(proof_only(tables.rows.summary.with_placement(level, element, none)))
+}
+
+// One element has joined a group or left it, and only the rows that say so have changed.
+spec fn is_placed(rows: Rows, before: Rows, level: Level, element: Element, to: Group?) -> Bool {
+  are_members_listed(rows)
+    and identical(rows.summary, before.summary.with_placement(level, element, to))
+    and identical(rows.texts, before.texts)
+    and every row: Row {
+      row.table is :members | :placements or rows.number(row) == before.number(row)
+    }
+}
+
+// A group with no members can come or go.
+proof fn members_are_unaffected(rows: Rows, before: Rows, group: Group) {
+  require are_members_listed(before), before.summary.size(group) == 0
+  require rows.summary.is_redefined(before.summary, group, rows.summary.signatures.get(group))
+  require every row: Row {
+    if row.table is :members | :placements { rows.number(row) == before.number(row) }
+  }
+
+  claim are_members_listed(rows)
+
+  size_is_zero_when_empty(before.summary, group)
+}
+
+// Members have joined or left one group, whose size hasn't been saved yet.
+spec fn is_partway(rows: Rows, before: Rows, group: Group) -> Bool {
+  are_defined(rows)
+    and are_members_listed(rows)
+    and rows.only_summary_changed(before)
+    and identical(rows.summary.signatures, before.summary.signatures)
+    and (every other: Group {
+      other == group or rows.summary.size(other) == before.summary.size(other)
+    })
+    and every row: Row {
+      if row.table is :group_sizes { rows.number(row) == before.number(row) }
+    }
+}
+
+spec fn has_same_members(rows: Rows, before: Rows) -> Bool {
+  every row: Row {
+    if row.table is :members | :placements | :group_sizes { rows.number(row) == before.number(row) }
+  }
+}
+
+// Some of a group's links have been added or removed, and nothing else has changed.
+spec fn has_links_changed(rows: Rows, before: Rows, links: [[Number; 3]], is_there: Bool) -> Bool {
+  identical(rows.summary, before.summary)
+    and identical(rows.texts, before.texts)
+    and every row: Row {
+      if row.table is :group_links and links.has([row.first, row.second, row.third]) {
+        rows.has(row) == is_there
+      } else {
+        rows.number(row) == before.number(row)
+      }
+    }
+}
+
 fn define(edit tables: Tables, group: Group, new: Signature) {
+  proved require if tables.reads_agree {
+    are_defined(tables.rows)
+      and not tables.rows.summary.is_taken(new)
+      and not tables.rows.summary.signatures.has(group)
+      and group.id < tables.rows.next_id()
+  }
+
+  claim if succeeds and tables.reads_agree { old tables.reads_agree }
+  claim if succeeds and tables.reads_agree {
+    are_defined(tables.rows)
+      and tables.rows.only_summary_changed(old tables.rows)
+      and has_same_members(tables.rows, old tables.rows)
+      and tables.rows.summary.is_redefined(old tables.rows.summary, group, new)
+  }
+
   signatures.add(edit tables, group.id, new.encode())
-  for link in links_to(group, new) { tables.add(:group_links, link) }
+  spec unlinked = tables.rows
+  links = links_to(group, new)
+  for at, link in links {
+    invariant has_links_changed(tables.rows, unlinked, links[..at], true)
+
+    tables.add(:group_links, link)
+  }
+
+  tables.note(proof_only(tables.rows.summary.with_signature(group, new)))
 }
 
 fn undefine(edit tables: Tables, group: Group) {
-  for link in links_to(group, signature_of(edit tables, group)) {
+  proved require if tables.reads_agree { are_defined(tables.rows) }
+  claim if succeeds and tables.reads_agree { old tables.reads_agree }
+  claim if succeeds and tables.reads_agree {
+    are_defined(tables.rows)
+      and tables.rows.only_summary_changed(old tables.rows)
+      and has_same_members(tables.rows, old tables.rows)
+      and tables.rows.summary.is_redefined(old tables.rows.summary, group, none)
+  }
+
+  links = links_to(group, signature_of(edit tables, group))
+  spec did_agree = tables.reads_agree
+  for at, link in links {
+    invariant if tables.reads_agree { did_agree }
+    invariant has_links_changed(tables.rows, old tables.rows, links[..at], false)
+
     tables.remove(:group_links, link)
   }
 
   signatures.remove(edit tables, group.id)
+  tables.note(proof_only(tables.rows.summary.with_signature(group, none)))
 }
 
 // Returns the rows of `group_links` that a group with this signature has.
 pub fn links_to(group: Group, its: Signature) -> List<[Number; 3]> {
+  claim every row: Row {
+    result.has([row.first, row.second, row.third])
+      == (row.third == group.id and is_link_to(its, row))
+  }
+
   :surrounded(around) = its else return []
   around.parents.map(parent => [parent.id, around.own_type.id, group.id])
 }

@@ -96,6 +96,8 @@ fn edit_store(folder: Path, file: Path?) {
   edits = read_edits(file)
   var batch = store.begin(folder)
   for (line_number, change) in take edits {
+    invariant batch.is_sound()
+
     batch.apply(change) catch store.UnknownElement(unknown) {
       fail Refused { message: "line {line_number}: no element is named {unknown.name}" }
     }

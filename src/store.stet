@@ -6,6 +6,8 @@ import ./groups
 import ./page_file { Access, Committed }
 import ./pager
 import ./regroup { Changes }
+import ./rows { Rows, no_rows }
+import ./rules { is_exact }
 import ./signature { Level }
 import ./tables { Tables }
 import ./tree { Tree }
@@ -18,6 +20,10 @@ pub table OpenError | message: Str {
 }
 
 pub fn create(folder: Path, depth: Level) -> Committed {
+  claim before Tables.commit(tables) {
+    tables.rows.depth() == depth and is_exact(tables.rows, depth)
+  }
+
   page_file.create(folder)
   file = page_file.open(folder, :write)
   if not file.is_empty() { fail OpenError.already_exists }
@@ -28,16 +34,20 @@ pub fn create(folder: Path, depth: Level) -> Committed {
 }
 
 // Keeps writers out until the store is dropped.
-pub fn open_to_read(folder: Path) -> Store { open(folder, :read) }
+pub fn open_to_read(folder: Path) -> Store { open(folder, :read, no_rows()) }
 
-fn open(folder: Path, access: Access) -> Store {
+fn open(folder: Path, access: Access, saved: ProofOnly<Rows>) -> Store {
+  claim if succeeds and result.tables.reads_agree {
+    identical(result.tables.rows, saved) and saved.depth() == result.depth
+  }
+
   file = page_file.open(folder, access) catch io.Error { reason: :missing, .. } {
     fail OpenError.no_store
   }
 
   if file.is_empty() { fail OpenError.no_store }  // Its creation was cut short.
 
-  var tables = Tables.new(Tree.new(pager.open(file)))
+  var tables = Tables.new(Tree.new(pager.open(file)), saved)
   depth = tables.number(:depth, []) else fail damaged("the depth is missing")
   Store { tables, depth: Level.of(depth) else fail damaged("the depth is too high") }
 }
@@ -55,30 +65,90 @@ pub data UnknownElement { name: Text }
 // groups lag behind the graph, which is why a batch can't be queried.
 pub type Batch { store: Store, changes: Changes = Changes {} }
 
-// Keeps everyone else out until the batch is committed or dropped.
-pub fn begin(folder: Path) -> Batch { Batch { store: open(folder, :write) } }
+// Its changes name every element whose groups may be wrong.
+pub spec fn Batch.is_sound(self) -> Bool {
+  rows = @store.tables.rows
+  not @store.tables.reads_agree
+    or (rows.depth() == @store.depth and @changes.are_all(rows, @store.depth))
+}
+
+// Keeps everyone else out until the batch is committed or dropped. `saved` is only for the proofs,
+// and stands for the rows that the last commit left.
+pub fn begin(folder: Path, saved: ProofOnly<Rows> = no_rows()) -> Batch {
+  proved require every depth: Level {
+    if saved.depth() == depth { is_exact(saved, depth) }
+  }
+
+  claim if succeeds { result.is_sound() }
+
+  Batch { store: open(folder, :write, saved) }
+}
+
+spec fn Batch.type_of(self, element: Element) -> Text? {
+  @changes.type_of(@store.tables.rows, element)
+}
+
+// An edit changes the names, types and links that it's about, and no others.
+spec fn Batch.has_applied(self, before: Batch, change: Edit) -> Bool {
+  (rows, earlier) = (@store.tables.rows, before.store.tables.rows)
+  has_right_elements = every element: Element {
+    match change {
+      :put(name, kind) if rows.name(element) == name.bytes => @type_of(element) == kind
+        and (earlier.name(element) is none or earlier.name(element) == name.bytes)
+      :remove(name) if earlier.name(element) == name.bytes => not rows.has_element(element)
+      else =>
+        rows.name(element) == earlier.name(element) and @type_of(element) == before.type_of(element)
+    }
+  }
+
+  has_right_links = every a: Element {
+    every b: Element {
+      (had, from, to) = (earlier.has_link(a, b), earlier.name(a), earlier.name(b))
+      rows.has_link(a, b) == match change {
+        :put(_, _) => had
+        :remove(name) => had and from != name.bytes and to != name.bytes
+        :link(parent, child) => had or (from == parent.bytes and to == child.bytes)
+        :unlink(parent, child) => had and not (from == parent.bytes and to == child.bytes)
+      }
+    }
+  }
+
+  has_right_elements
+    and has_right_links
+    and if change is :put(name, _) {
+      any element: Element { rows.name(element) == name.bytes }
+    }
+}
+
+spec fn Batch.is_after(self, before: Batch, change: Edit) -> Bool {
+  @is_sound() and if @store.tables.reads_agree { @has_applied(before, change) }
+}
 
 pub fn Batch.apply(edit self, change: Edit) {
+  proved require @is_sound()
+  claim if succeeds { @is_after(old self, change) }
+
   match change {
-    :put(name, kind) => {
-      element = graph.find(edit @store.tables, name) else graph.add(edit @store.tables, name)
-      @changes.types[element] = kind
-    }
-    :remove(name) => @remove(@element(name))
-    :link(parent_name, child_name) => {
-      (parent, child) = (@element(parent_name), @element(child_name))
-      if graph.link(edit @store.tables, parent, child) { @changes.relinked.add(child) }
-    }
-    :unlink(parent_name, child_name) => {
-      (parent, child) = (@element(parent_name), @element(child_name))
-      if graph.unlink(edit @store.tables, parent, child) { @changes.relinked.add(child) }
-    }
+    :put(name, kind) => @put(name, kind)
+    :remove(name) => @remove(name)
+    :link(parent, child) => @link(parent, child)
+    :unlink(parent, child) => @unlink(parent, child)
   }
 }
 
 pub fn Batch.commit(take self) -> Committed {
+  proved require @is_sound()
+
   // The graph is never saved without bringing the groups up to date first.
   claim before Tables.commit(_) { regroup.regroup returned _ }
+
+  // What's saved is the edited graph, with exactly the groups that it implies.
+  claim before Tables.commit(saved) {
+    if saved.reads_agree {
+      is_exact(saved.rows, old @store.depth)
+        and regroup.has_new_types(saved.rows, old @store.tables.rows, old @changes)
+    }
+  }
 
   var tables = take @store.tables
   regroup.regroup(edit tables, @store.depth, @changes)
@@ -86,20 +156,91 @@ pub fn Batch.commit(take self) -> Committed {
 }
 
 fn Batch.element(edit self, name: Str) -> Element {
+  proved require @is_sound()
+  claim if succeeds and @store.tables.reads_agree {
+    old @store.tables.reads_agree and every element: Element {
+      (element == result) == (@store.tables.rows.name(element) == name.bytes)
+    }
+  }
+
   graph.find(edit @store.tables, name) else fail UnknownElement { name }
 }
 
-fn Batch.remove(edit self, element: Element) {
+fn Batch.put(edit self, name: Text, kind: Text) {
+  proved require @is_sound()
+  claim if succeeds { @is_after(old self, :put(name, kind)) }
+
+  element = graph.find(edit @store.tables, name) else graph.add(edit @store.tables, name)
+  @changes.types[element] = kind
+  proof if @store.tables.reads_agree {
+    regroup.edits_are_noted(
+      @store.tables.rows,
+      old @store.tables.rows,
+      @store.depth,
+      @changes,
+      old @changes,
+    )
+  }
+}
+
+fn Batch.link(edit self, parent_name: Text, child_name: Text) {
+  proved require @is_sound()
+  claim if succeeds { @is_after(old self, :link(parent_name, child_name)) }
+
+  (parent, child) = (@element(parent_name), @element(child_name))
+  if graph.link(edit @store.tables, parent, child) { @changes.relinked.add(child) }
+  proof if @store.tables.reads_agree {
+    regroup.edits_are_noted(
+      @store.tables.rows,
+      old @store.tables.rows,
+      @store.depth,
+      @changes,
+      old @changes,
+    )
+  }
+}
+
+fn Batch.unlink(edit self, parent_name: Text, child_name: Text) {
+  proved require @is_sound()
+  claim if succeeds { @is_after(old self, :unlink(parent_name, child_name)) }
+
+  (parent, child) = (@element(parent_name), @element(child_name))
+  if graph.unlink(edit @store.tables, parent, child) { @changes.relinked.add(child) }
+  proof if @store.tables.reads_agree {
+    regroup.edits_are_noted(
+      @store.tables.rows,
+      old @store.tables.rows,
+      @store.depth,
+      @changes,
+      old @changes,
+    )
+  }
+}
+
+fn Batch.remove(edit self, name: Text) {
+  proved require @is_sound()
+  claim if succeeds { @is_after(old self, :remove(name)) }
+
+  element = @element(name)
   edit tables = @store.tables
   @changes.relinked.extend(graph.children(edit tables, element))
   _ = @changes.relinked.swap_remove(element)
   _ = @changes.types.swap_remove(element)
 
   graph.remove(edit tables, element)
-  for level in 0..=@store.depth {
-    if groups.placement(edit tables, level, element) is some(group) {
-      groups.leave(edit tables, level, group, [element])
-    }
+  spec unlinked = tables.rows
+  proof if tables.reads_agree { groups.is_unaffected(unlinked, old @store.tables.rows) }
+  groups.leave_all(edit tables, @store.depth, element)
+  proof if tables.reads_agree { graph.is_unaffected(tables.rows, unlinked) }
+  proof if tables.reads_agree {
+    regroup.removal_is_noted(
+      tables.rows,
+      old @store.tables.rows,
+      @store.depth,
+      @changes,
+      old @changes,
+      element,
+    )
   }
 }
 

@@ -5,6 +5,12 @@ part of signature
 pub proof fn stored_apart(a: Signature, b: Signature) {
   claim (a.encode() == b.encode()) == (a == b)
 
+  spelled_apart(a, b)
+}
+
+pub proof fn spelled_apart(a: Signature, b: Signature) {
+  claim (a.spelled() == b.spelled()) == (a == b)
+
   if a.spelled() == b.spelled() {
     numbers.first_is_clear(
       a.level(),
