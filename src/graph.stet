@@ -72,8 +72,40 @@ pub fn name(edit tables: Tables, element: Element) -> Text {
   names.text(edit tables, element.id).into_text() else fail damaged("a name isn't UTF-8")
 }
 
+// They're sorted, and none is repeated.
+pub spec fn are_in_order(listed: [Text]) -> Bool {
+  every i in 1..listed.size { listed[i - 1] < listed[i] }
+}
+
 pub fn sorted_names(edit tables: Tables, wanted: [Element]) -> List<Text> {
-  in_order(wanted).map(element => name(edit tables, element)).sorted()
+  claim if succeeds and tables.reads_agree { old tables.reads_agree }
+  claim if succeeds and tables.reads_agree and is_sound(tables.rows) {
+    are_in_order(result) and every text: Text {
+      result.has(text) == any element in wanted { tables.rows.name(element) == text.bytes }
+    }
+  }
+
+  ordered = in_order(wanted)
+  var found = List<Text>()
+  for at, element in ordered {
+    invariant found.size == at
+      and if tables.reads_agree {
+        old tables.reads_agree
+          and every i in 0..at { tables.rows.name(ordered[i]) == found[i].bytes }
+      }
+
+    found.push(name(edit tables, element))
+  }
+
+  prove if tables.reads_agree and is_sound(tables.rows) { found.all_distinct(text => text) }
+  prove if tables.reads_agree {
+    every text: Text {
+      found.has(text) == any element in wanted { tables.rows.name(element) == text.bytes }
+    }
+  }
+
+  found.sort()
+  found
 }
 
 pub fn elements(edit tables: Tables) -> List<Element> {

@@ -3,8 +3,12 @@
 // The members of a group at level n are reached by the same paths of n links. So the summary alone
 // answers a path that's within the depth. For a longer one it gives candidates, which are then
 // checked against the graph.
+part proofs/query
+
 import ./graph { Element }
 import ./groups
+import ./rows { Rows }
+import ./rules { is_exact, is_reached, is_settled }
 import ./signature { Group, Level }
 import ./store { Store }
 import ./tables { Tables }
@@ -13,35 +17,142 @@ import ./tables { Tables }
 pub fn run(edit store: Store, path: [Text]) -> List<Text> {
   require path.size > 0
 
+  // It lists each element that a walk of the full graph would reach, once, and no others.
+  claim if succeeds and is_ready(store.tables, store.depth) {
+    graph.are_in_order(result) and every name: Text {
+      result.has(name) == any element: Element {
+        store.tables.rows.name(element) == name.bytes
+          and is_reached(store.tables.rows, path, element)
+      }
+    }
+  }
+
   // A path that's within the depth reads none of the graph's links.
   claim if path.size <= old store.depth + 1 { graph.parents never called }
   claim graph.children never called
 
-  edit tables = store.tables
-  var types = List<Group>()
-  for name in path {
-    types.push(groups.find(edit tables, :of_type(name)) else return [])
+  found = matches(edit store.tables, store.depth, path)
+  graph.sorted_names(edit store.tables, found)
+}
+
+// The store is as a commit left it, and its reads have agreed with that.
+spec fn is_ready(tables: Tables, depth: Level) -> Bool {
+  tables.reads_agree and is_exact(tables.rows, depth)
+}
+
+fn matches(edit tables: Tables, depth: Level, path: [Text]) -> List<Element> {
+  require path.size > 0
+  claim if succeeds and is_ready(tables, depth) {
+    every element: Element {
+      result.has(element) == is_reached(tables.rows, path, element)
+    }
   }
 
-  reach = Int(store.depth) + 1
+  var types = List<Group>()
+  for at, name in path {
+    invariant types.size == at
+      and if is_ready(tables, depth) { are_types(tables.rows, types, path[..at]) }
+
+    group = groups.find(edit tables, :of_type(name))
+    proof if group is none and is_ready(tables, depth) {
+      unknown_type_leads_nowhere(tables.rows, path, at)
+    }
+
+    types.push(group else return [])
+  }
+
+  reach = Int(depth) + 1
+  var found = at_end(edit tables, depth, types.last_items(reach))
+  proof if is_ready(tables, depth) {
+    types_stand_for_names(tables.rows, depth, types, path)
+    end_is_implied(tables.rows, types, max(types.size - reach, 0))
+  }
+
+  if path.size > reach { found = confirm(edit tables, depth, types, found) }
+  found
+}
+
+// Returns the elements at the end of a path that's within the depth, from the summary alone.
+fn at_end(edit tables: Tables, depth: Level, types: [Group]) -> List<Element> {
+  require 0 < types.size <= Int(depth) + 1
+  claim if succeeds and tables.reads_agree { old tables.reads_agree }
+  claim if succeeds and is_ready(tables, depth) and are_level_0(tables.rows, types) {
+    every element: Element { result.has(element) == leads_to(tables.rows, types, element) }
+  }
+
+  ends = groups_at_end(edit tables, depth, types)
+  spec did_agree = tables.reads_agree
   var found = List<Element>()
-  for group in groups_at_end(edit tables, types.last_items(reach)) {
+  for at, group in ends {
+    invariant if tables.reads_agree { did_agree }
+    invariant if is_ready(tables, depth) {
+      every element: Element {
+        found.has(element) == any end in ends[..at] { tables.rows.summary.is_member(end, element) }
+      }
+    }
+
     found.append(groups.members(edit tables, group))
   }
 
-  if path.size > reach { found = confirm(edit tables, store.depth, types, found) }
-  graph.sorted_names(edit tables, found)
+  prove if is_ready(tables, depth) and are_level_0(tables.rows, types) {
+    every element: Element {
+      if leads_to(tables.rows, types, element) {
+        tables.rows.summary.group_of(u16(types.size - 1), element) is some(end)
+          and ends.has(end)
+          and tables.rows.summary.is_member(end, element)
+      }
+    }
+  }
+
+  found
 }
 
 // Follows a path through the summary, a level for each link. The path has to be within the depth.
-fn groups_at_end(edit tables: Tables, types: [Group]) -> List<Group> {
+fn groups_at_end(edit tables: Tables, depth: Level, types: [Group]) -> List<Group> {
+  require 0 < types.size <= Int(depth) + 1
+  claim if succeeds and tables.reads_agree { old tables.reads_agree }
+  claim if succeeds and is_ready(tables, depth) and are_level_0(tables.rows, types) {
+    are_ends(tables.rows, types, result)
+  }
+
   var reached: List<Group> = [types[0]]
-  for next_type in types[1..] {
-    reached = reached.flat_map(group => groups.below(edit tables, group, next_type)).sorted()
-    reached.dedup()
+  for step in 1..types.size {
+    invariant if tables.reads_agree { old tables.reads_agree }
+    invariant if is_ready(tables, depth) and are_level_0(tables.rows, types) {
+      are_ends(tables.rows, types[..step], reached)
+    }
+
+    spec above = reached
+    reached = groups_below(edit tables, reached, types[step])
+    proof if is_ready(tables, depth) and are_level_0(tables.rows, types) {
+      prove types[..step + 1][..step] == types[..step]
+      one_more_link(tables.rows, depth, types[..step + 1], above, reached)
+    }
   }
 
   reached
+}
+
+// Returns the groups of one type that any of these groups links to.
+fn groups_below(edit tables: Tables, parents: [Group], child_type: Group) -> List<Group> {
+  claim if succeeds and tables.reads_agree { old tables.reads_agree }
+  claim if succeeds and tables.reads_agree and groups.is_sound(tables.rows) {
+    are_below(tables.rows, parents, child_type, result)
+  }
+
+  var found = List<Group>()
+  for at, parent in parents {
+    invariant if tables.reads_agree { old tables.reads_agree }
+    invariant if tables.reads_agree and groups.is_sound(tables.rows) {
+      are_below(tables.rows, parents[..at], child_type, found)
+    }
+
+    found.append(groups.below(edit tables, parent, child_type))
+  }
+
+  found.sort()
+  found.dedup()
+  found
 }
 
 // Keeps the candidates that the whole path reaches. It climbs from them until what's left of the
@@ -52,22 +163,138 @@ fn confirm(
   types: [Group],
   take candidates: List<Element>,
 ) -> List<Element> {
-  starts = Set.of(groups_at_end(edit tables, types[..Int(depth) + 1]))
-  if starts.is_empty() { return [] }
-
-  var layers = List<List<Element>>(), top = candidates
-  for step in reverse Int(depth)..types.size - 1 {
-    above = graph.in_order(top.flat_map(element => graph.parents(edit tables, element)))
-    layers.push(top)
-    top = above.filter(parent => groups.group_of(edit tables, 0, parent) == types[step])
+  require types.size > Int(depth) + 1
+  claim if succeeds and tables.reads_agree { old tables.reads_agree }
+  claim if succeeds
+      and is_ready(tables, depth)
+      and are_level_0(tables.rows, types)
+      and have_type(tables.rows, old candidates, types[types.size - 1]) {
+    are_reached(tables.rows, types, old candidates, result)
   }
 
-  var reached = top.filter(element => starts.has(groups.group_of(edit tables, depth, element)))
-  for layer in reverse layers {
-    above = Set.of(reached)
-    reached =
-      layer.filter(element => graph.parents(edit tables, element).any(parent => above.has(parent)))
+  starts = Set.of(groups_at_end(edit tables, depth, types[..Int(depth) + 1]))
+  spec is_covered = is_ready(tables, depth)
+    and are_level_0(tables.rows, types)
+    and have_type(tables.rows, candidates, types[types.size - 1])
+  spec did_agree = tables.reads_agree
+  proof if is_covered and starts.is_empty() { start_is_implied(tables.rows, types, Int(depth) + 1) }
+  if starts.is_empty() { return [] }
+
+  // Each layer is one step nearer to the start of the path than the one before it.
+  climbs = types.size - 1 - depth
+  var layers: List<List<Element>> = [candidates]
+  for climb in 0..climbs {
+    invariant layers.size == climb + 1
+      and layers[0] == old candidates
+      and if tables.reads_agree { did_agree }
+    invariant if tables.reads_agree and is_covered { are_layers(tables.rows, types, layers) }
+
+    layers.push(parents_of_type(edit tables, layers[climb], types[types.size - 2 - climb]))
+  }
+
+  spec climb_did_agree = tables.reads_agree
+  var reached = in_groups(edit tables, layers[climbs], depth, starts)
+  for descent in 0..climbs {
+    invariant if tables.reads_agree { climb_did_agree }
+    invariant if tables.reads_agree and is_covered {
+      are_reached(tables.rows, types[..depth + 1 + descent], layers[climbs - descent], reached)
+    }
+
+    spec above = reached
+    reached = with_parent_in(edit tables, layers[climbs - 1 - descent], Set.of(reached))
+    proof if tables.reads_agree and is_covered {
+      prove types[..depth + 2 + descent][..depth + 1 + descent] == types[..depth + 1 + descent]
+      one_more_layer(
+        tables.rows,
+        types[..depth + 2 + descent],
+        layers[climbs - descent],
+        above,
+        layers[climbs - 1 - descent],
+        reached,
+      )
+    }
   }
 
   reached
+}
+
+fn parents_of_type(edit tables: Tables, children: [Element], wanted: Group) -> List<Element> {
+  claim if succeeds and tables.reads_agree { old tables.reads_agree }
+  claim if succeeds and tables.reads_agree and groups.is_sound(tables.rows) {
+    is_layer_above(tables.rows, children, wanted, result)
+  }
+
+  var parents = List<Element>()
+  for at, child in children {
+    invariant if tables.reads_agree {
+      old tables.reads_agree and every below in children[..at] {
+        every parent: Element {
+          if tables.rows.has_link(parent, below) { parents.has(parent) }
+        }
+      }
+    }
+
+    parents.append(graph.parents(edit tables, child))
+  }
+
+  in_groups(edit tables, graph.in_order(parents), 0, Set.of([wanted]))
+}
+
+// Keeps the elements whose group at this level is one of these.
+fn in_groups(
+  edit tables: Tables,
+  elements: [Element],
+  level: Level,
+  wanted: Set<Group>,
+) -> List<Element> {
+  claim if succeeds and tables.reads_agree { old tables.reads_agree }
+  claim if succeeds and tables.reads_agree and groups.is_sound(tables.rows) {
+    every element: Element {
+      result.has(element)
+        == (elements.has(element)
+          and tables.rows.summary.group_of(level, element) is some(group)
+          and wanted.has(group))
+    }
+  }
+
+  var kept = List<Element>()
+  for at, next in elements {
+    invariant if tables.reads_agree { old tables.reads_agree }
+    invariant if tables.reads_agree and groups.is_sound(tables.rows) {
+      every element: Element {
+        kept.has(element)
+          == (elements[..at].has(element)
+            and tables.rows.summary.group_of(level, element) is some(group)
+            and wanted.has(group))
+      }
+    }
+
+    if wanted.has(groups.group_of(edit tables, level, next)) { kept.push(next) }
+  }
+
+  kept
+}
+
+// Keeps the elements that have one of these parents.
+fn with_parent_in(edit tables: Tables, elements: [Element], wanted: Set<Element>) -> List<Element> {
+  claim if succeeds and tables.reads_agree {
+    old tables.reads_agree and every element: Element {
+      result.has(element)
+        == (elements.has(element) and tables.rows.has_parent_in(wanted.keys(), element))
+    }
+  }
+
+  var kept = List<Element>()
+  for at, next in elements {
+    invariant if tables.reads_agree {
+      old tables.reads_agree and every element: Element {
+        kept.has(element)
+          == (elements[..at].has(element) and tables.rows.has_parent_in(wanted.keys(), element))
+      }
+    }
+
+    if graph.parents(edit tables, next).any(parent => wanted.has(parent)) { kept.push(next) }
+  }
+
+  kept
 }
