@@ -81,9 +81,15 @@ fn Ledger.load(edit self, file: PageFile, entry: Entry) {
 // The pages that a commit writes, and how many the file has with them.
 pub data Writes { bodies: Map<PageNumber, List<u8>>, page_count: u32 }
 
+pub spec fn Writes.has_all_of(self, before: Writes) -> Bool {
+  every page, _ in before.bodies { @bodies.has(page) }
+}
+
 // Records new checksums, and adds the sheets that change to `writes`. A new sheet goes in a new
 // page at the end of the file, and stays there.
 pub fn Ledger.record(edit self, file: PageFile, take entries: List<Entry>, edit writes: Writes) {
+  claim writes.has_all_of(old writes)
+
   entries.sort_by_int(entry => entry.page)
   last = entries.last() else return
   while last.page >= entries_per_sheet.pow(@top.height + 1) {
@@ -103,6 +109,8 @@ fn Ledger.updated(
   entries: [Entry],
   edit writes: Writes,
 ) -> Sheet {
+  claim writes.has_all_of(old writes)
+
   for run in entries.chunks_by(entry => slot_for(entry.page, height)) {
     slot = slot_for(run[0].page, height)
     entry = if height == 0 {
@@ -127,6 +135,8 @@ fn Ledger.sheet_at(edit self, file: PageFile, entry: Entry) -> Sheet {
 
 // Puts a sheet in the page that its earlier entry names, or else in a new one.
 fn Ledger.write(edit self, earlier: Entry, take sheet: Sheet, edit writes: Writes) -> Entry {
+  claim writes.has_all_of(old writes)
+
   var page = earlier.page
   if earlier.is_blank() {
     page = writes.page_count

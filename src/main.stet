@@ -46,6 +46,9 @@ claim never uses files except [
   page_file.PageFile.commit,
 ]
 
+// Only these two commit, and each claims that the groups it saves are exact.
+claim never uses page_file.PageFile.commit except [store.create, store.Batch.commit]
+
 // Pages are read against the ledger, except for the header, and to make an older store's ledger.
 claim never uses page_file.PageFile.read except [
   pager.Pager.read_body,

@@ -137,12 +137,28 @@ pub fn Pager.ledger_pages(edit self) -> List<PageNumber> {
 }
 
 pub fn Pager.commit(take self) -> Committed {
+  // The header, and every page that was changed or freed, is part of the commit.
+  claim before PageFile.commit(_, bodies) {
+    bodies.has(header_page) and every number: PageNumber {
+      if (old @changed).has(number) or (old @freed).has(number) { bodies.has(number) }
+    }
+  }
+
   var writes = Writes { bodies: Map(), page_count: @header.page_count }
   for number, next in @freed {
+    invariant every page, _ in @freed { _rest.has(page) or writes.bodies.has(page) }
+
     writes.bodies[number] = concat([[free_tag], next.le_bytes()])
   }
 
+  spec (freed, changed) = (@freed, @changed.keys())
+  spec var done = 0
   for number, node in take @changed {
+    invariant (every page, _ in freed { writes.bodies.has(page) })
+      and done <= changed.size
+      and every page in changed[..done] { writes.bodies.has(page) }
+
+    spec done += 1
     var body: List<u8> = [node_tag]
     node.encode(edit body)
     writes.bodies[number] = body
