@@ -238,3 +238,13 @@ test "older copies of many pages never give a mix of two answers" (seed: u64) wi
     for i, command in state_commands { expect_right_or_reported(command, answers[i]) }
   })
 }
+
+// The long name fills more than 500 pages, so the ledger has sheets that are saved with the rest.
+test "whatever fails, the ledger is saved with the pages that it lists" with scenarios {
+  set_time_limit(120s)
+  with_site(() => {
+    expect run_command("edit db", input: "put {"x".repeat(1_500_000)} filler") == CommandResult {}
+    expect read_pages().size > 501 * 4096
+    check_all_or_nothing("edit db", input: Change.grow.edits, reads: ["check db", dialog_query])
+  })
+}

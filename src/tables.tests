@@ -1,5 +1,7 @@
+import random
 import system { FakeDisk }
 import ./helpers { new_tables }
+import ./pager
 
 with Fs, Disk, FileInfo, FileControl = FakeDisk.new()
 
@@ -34,3 +36,47 @@ test "bytes of any length read back, and leave nothing behind" {
 }
 
 expect Set.of(Table.all.map(table => table.code)).size == Table.all.size
+
+// The proofs of the groups and of queries rest on this: a read gives what was last written.
+test "the tables agree with a Map of their rows, across commits" (seed: u64) {
+  // These take from 0 to 7 bytes, and the bytes of some begin with those of others.
+  ids: List<Number> = [0, 1, 255, 256, 257, 65_536, 1 << 32, (1 << 56) - 1]
+  var rng = random.new(seed), tables = new_tables()
+  var numbered = Map<(Table, List<Number>), Number>(), texts = Map<(Table, Number), List<u8>>()
+  for step in 1..=600 {
+    table = Table.all[rng.below(Table.all.size)]
+    key = List.filled_by(table.key_size, _ => ids[rng.below(ids.size)])
+    if table is :element_names | :group_signatures {
+      if texts.swap_remove((table, key[0])) is some(text) {
+        expect tables.bytes(table, key[0]) == text
+        tables.remove_bytes(table, key[0])
+      } else {
+        size = rng.below(8) * max_value_size + [0, 1, max_value_size - 1][rng.below(3)]
+        texts[(table, key[0])] = List.filled_by(size, i => u8.wrap(step + i))
+        tables.add_bytes(table, key[0], texts[(table, key[0])])
+      }
+
+      expect tables.ids(table) == ids.filter(id => texts.has((table, id)))
+      continue
+    }
+
+    expect tables.has(table, key) == numbered.has((table, key))
+    expect tables.number(table, key) == numbered.get((table, key))
+    if rng.below(3) == 0 and numbered.swap_remove((table, key)) is not none {
+      tables.remove(table, key)
+    } else {
+      numbered[(table, key)] = ids[rng.below(ids.size)]
+      tables.put_number(table, key, numbered[(table, key)])
+    }
+
+    if key.size > 0 {
+      prefix = key[..key.size - 1]
+      expect tables.list(table, prefix) == ids.filter(id => numbered.has((table, prefix + [id])))
+    }
+
+    if step % 50 == 0 {
+      expect tables.commit() is :copied
+      tables = Tables.new(Tree.new(pager.open(page_file.open("store", :write))))
+    }
+  }
+}

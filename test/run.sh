@@ -27,6 +27,22 @@ seq 30000 | sed 's/.*/put button-& unlabeled button/' | "$PROGRAM" edit db
 expect_output '' query db 'unlabeled button'
 expect_output close query db dialog form button
 
+# Edits that run at once lose none of each other's changes, and a reader sees only whole batches.
+"$PROGRAM" create busy
+writers=
+for writer in 1 2 3 4 5 6; do
+  for batch in 1 2 3 4 5; do
+    seq 100 | sed "s/.*/put $writer-$batch-& link/" | "$PROGRAM" edit busy
+    "$PROGRAM" query busy link > "seen-$writer"
+    seen=$(wc -l < "seen-$writer")
+    [ $((seen % 100)) = 0 ] && [ "$seen" -ge $((batch * 100)) ] || { echo "saw $seen"; exit 1; }
+  done &
+  writers="$writers $!"
+done
+for writer in $writers; do wait "$writer"; done
+"$PROGRAM" check busy > census
+grep -qx 'elements: 3000' census
+
 # Lost output is a failure of input or output.
 if [ -w /dev/full ]; then
   code=0
