@@ -248,3 +248,20 @@ test "whatever fails, the ledger is saved with the pages that it lists" with sce
     check_all_or_nothing("edit db", input: Change.grow.edits, reads: ["check db", dialog_query])
   })
 }
+
+// Earlier builds saved the site in these, before and after stores had ledgers. Don't make them
+// again.
+const saved_stores = embed "golden/"
+
+test "a store that an earlier build saved can be read and edited" with scenarios {
+  (_, pages) = saved_stores[each(0..saved_stores.size)]
+  with_site(() => {
+    fresh = state_commands.map(command => run_command(command))
+    scenarios.write_file("db/pages", pages)
+    expect state_commands.map(command => run_command(command)) == fresh
+
+    expect run_command("edit db", input: Change.rejoin.edits) == CommandResult {}
+    expect run_command(dialog_query) == CommandResult { stdout: "close\ngo\n" }
+    expect run_command("check db").exit_code == 0
+  })
+}
