@@ -285,12 +285,10 @@ pub fn leave(edit tables: Tables, level: Level, group: Group, elements: [Element
   if left > 0 {
     tables.put_number(:group_sizes, [group.id], left)
   } else {
-    proof size_is_zero_when_empty(tables.rows.summary, group)
     spec emptied = tables.rows
     tables.remove(:group_sizes, [group.id])
     undefine(edit tables, group)
     proof if tables.reads_agree { members_are_unaffected(tables.rows, emptied, group) }
-    prove if tables.reads_agree { is_sound(tables.rows) }
   }
 }
 
@@ -375,8 +373,6 @@ proof fn members_are_unaffected(rows: Rows, before: Rows, group: Group) {
   }
 
   claim are_members_listed(rows)
-
-  size_is_zero_when_empty(before.summary, group)
 }
 
 // Members have joined or left one group, whose size hasn't been saved yet.

@@ -117,7 +117,6 @@ fn groups_at_end(edit tables: Tables, depth: Level, types: [Group]) -> List<Grou
 
   var reached: List<Group> = [types[0]]
   for step in 1..types.size {
-    invariant if tables.reads_agree { old tables.reads_agree }
     invariant if is_ready(tables, depth) and are_level_0(tables.rows, types) {
       are_ends(tables.rows, types[..step], reached)
     }
@@ -125,7 +124,6 @@ fn groups_at_end(edit tables: Tables, depth: Level, types: [Group]) -> List<Grou
     spec above = reached
     reached = groups_below(edit tables, reached, types[step])
     proof if is_ready(tables, depth) and are_level_0(tables.rows, types) {
-      prove types[..step + 1][..step] == types[..step]
       one_more_link(tables.rows, depth, types[..step + 1], above, reached)
     }
   }
@@ -142,7 +140,6 @@ fn groups_below(edit tables: Tables, parents: [Group], child_type: Group) -> Lis
 
   var found = List<Group>()
   for at, parent in parents {
-    invariant if tables.reads_agree { old tables.reads_agree }
     invariant if tables.reads_agree and groups.is_sound(tables.rows) {
       are_below(tables.rows, parents[..at], child_type, found)
     }
@@ -258,17 +255,7 @@ fn in_groups(
   }
 
   var kept = List<Element>()
-  for at, next in elements {
-    invariant if tables.reads_agree { old tables.reads_agree }
-    invariant if tables.reads_agree and groups.is_sound(tables.rows) {
-      every element: Element {
-        kept.has(element)
-          == (elements[..at].has(element)
-            and tables.rows.summary.group_of(level, element) is some(group)
-            and wanted.has(group))
-      }
-    }
-
+  for next in elements {
     if wanted.has(groups.group_of(edit tables, level, next)) { kept.push(next) }
   }
 

@@ -88,10 +88,6 @@ pub proof fn size_is_zero_when_empty(summary: Summary, group: Group) {
   claim (summary.size(group) == 0) == every level: Level {
     every element: Element { summary.group_of(level, element) != group }
   }
-
-  prove every entry in summary.placed.entry_list() {
-    summary.group_of(entry.key.0, entry.key.1) == entry.value
-  }
 }
 
 // Gives a group a signature, or drops it.
@@ -132,9 +128,7 @@ pub proof fn are_all_members(summary: Summary, level: Level, group: Group, membe
 
   decreases members.size
 
-  if members.size == 0 {
-    size_is_zero_when_empty(summary, group)
-  } else {
+  if members.size > 0 {
     are_all_members(summary.with_placement(level, members[0], none), level, group, members[1..])
   }
 }

@@ -108,6 +108,4 @@ pub proof fn in_one_group(rows: Rows, depth: Level, level: Level, element: Eleme
         and rows.has(Row { table: :members, first: group.id, second: element.id }))
       == (group == own)
   }
-
-  prove is_settled(rows, level, element)
 }

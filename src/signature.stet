@@ -103,11 +103,7 @@ pub fn decode(bytes: [u8]) -> Signature {
   prove every written: Signature {
     if bytes == written.spelled() { written == :surrounded(around) }
   } by {
-    prove level == written.level()
     if written is :surrounded(its) {
-      ids = its.parents.map(parent => parent.id)
-      prove rest == numbers.spelled(its.own_type.id) + numbers.all_spelled(ids)
-      prove own_type == its.own_type.id and parents == numbers.all_spelled(ids)
       prove listed == its.parents
       same_members_sorted(around.parents, its.parents, (x, y) => x < y)
     }

@@ -5,10 +5,6 @@ part of numbers
 pub proof fn first_is_clear(a: Number, after_a: [u8], b: Number, after_b: [u8]) {
   require spelled(a) + after_a == spelled(b) + after_b
   claim a == b and after_a == after_b
-
-  prove spelled(a)[0] == (spelled(a) + after_a)[0]
-  prove spelled(a) == (spelled(a) + after_a)[..spelled(a).size]
-  prove spelled(a) == spelled(b)
 }
 
 // Bytes begin with those of some numbers only if they stand for a list that begins with them.
@@ -19,10 +15,9 @@ pub proof fn start_is_clear(start: [Number], rest: [u8], numbers: [Number]) {
 
   if start.size > 0 {
     prove start == [start[0]] + start[1..]
-    prove all_spelled(start) == spelled(start[0]) + all_spelled(start[1..])
-    prove numbers.size > 0
     prove numbers == [numbers[0]] + numbers[1..]
-    prove all_spelled(numbers) == spelled(numbers[0]) + all_spelled(numbers[1..])
+
+    // The first numbers are the same, and so are the bytes after them.
     first_is_clear(start[0], all_spelled(start[1..]) + rest, numbers[0], all_spelled(numbers[1..]))
     start_is_clear(start[1..], rest, numbers[1..])
   }

@@ -32,10 +32,6 @@ proof fn types_stand_for_names(rows: Rows, depth: Level, types: [Group], path: [
 
   if types.size > 0 {
     types_stand_for_names(rows, depth, types[..types.size - 1], path[..path.size - 1])
-    prove every element: Element {
-      (rows.summary.group_of(0, element) == types[types.size - 1])
-        == (rules.type_of(rows, element) == path[path.size - 1])
-    }
   }
 }
 
@@ -56,10 +52,7 @@ proof fn end_is_implied(rows: Rows, types: [Group], from: Int) {
 
   decreases types.size
 
-  if from < types.size - 1 {
-    end_is_implied(rows, types[..types.size - 1], from)
-    prove types[..types.size - 1][from..] == types[from..][..types.size - from - 1]
-  }
+  if from < types.size - 1 { end_is_implied(rows, types[..types.size - 1], from) }
 }
 
 // A path leads nowhere if its start doesn't.
@@ -69,10 +62,7 @@ proof fn start_is_implied(rows: Rows, types: [Group], size: Int) {
   claim every element: Element { not leads_to(rows, types, element) }
   decreases types.size
 
-  if size < types.size {
-    prove types[..types.size - 1][..size] == types[..size]
-    start_is_implied(rows, types[..types.size - 1], size)
-  }
+  if size < types.size { start_is_implied(rows, types[..types.size - 1], size) }
 }
 
 // The members of these groups are the elements that the path leads to, at the level of its length.

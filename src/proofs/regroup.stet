@@ -189,7 +189,6 @@ proof fn level_is_done(
     }
   } by {
     if rows.summary.signature_at(level, element) is some(its) {
-      prove describes(before, level, element, its)
       still_describes(rows, before, level, element, its)
     }
   }

@@ -37,7 +37,6 @@ proof fn pair_grouped_when_alike(rows: Rows, depth: Level, level: Level, a: Elem
     == are_alike(rows, level, a, b)
 
   summary = rows.summary
-  prove is_settled(rows, 0, a) and is_settled(rows, 0, b)
   prove is_settled(rows, level, a) and is_settled(rows, level, b)
   prove (summary.group_of(0, a) == summary.group_of(0, b)) == (type_of(rows, a) == type_of(rows, b))
   prove every p: Element {
@@ -50,8 +49,6 @@ proof fn pair_grouped_when_alike(rows: Rows, depth: Level, level: Level, a: Elem
       prove every group in x.parents { y.parents.has(group) }
       prove every group in y.parents { x.parents.has(group) }
       same_members_sorted(x.parents, y.parents, (g, h) => g < h)
-      prove x == y
-      prove summary.group_of(level, a) == summary.group_of(level, b)
     } else {
       prove x != y
     }

@@ -8,11 +8,7 @@ pub proof fn keys_are_apart(table: Table, prefix: List<Number>, other: Table, ke
     == (table == other and prefix.is_prefix_of(key))
 
   (start, whole) = (encode_key(table, prefix), encode_key(other, key))
-  if start.is_prefix_of(whole) {
-    prove start[0] == whole[0]
-    prove start[1..] + whole[start.size..] == whole[1..]
-    numbers.start_is_clear(prefix, whole[start.size..], key)
-  }
+  if start.is_prefix_of(whole) { numbers.start_is_clear(prefix, whole[start.size..], key) }
 
   if prefix.is_prefix_of(key) { prove key == prefix + key[prefix.size..] }
 }
