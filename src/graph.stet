@@ -34,6 +34,7 @@ pub spec fn is_sound(rows: Rows) -> Bool {
     }
 }
 
+// Changes to the summary leave the graph as it was.
 pub proof fn is_unaffected(rows: Rows, before: Rows) {
   require is_sound(before), rows.only_summary_changed(before)
   claim is_sound(rows) and has_same_names(rows, before)
