@@ -8,6 +8,13 @@ SPEC.md is a brief, so these were decided here. The owner may want another answe
 - **What does the depth count?** Links. At depth 2, the groups alone answer dialog, form, button.
 - **Do two parents in one group count twice?** No. Only the set of the parents' groups matters.
 - **Can the depth change?** No. It's chosen when the store is created.
+- **Is an older copy of the whole store damage?** No. If the header is put back along with every
+  changed page that a command reads, it gives the older store's answer, as a restored backup does.
+  Noticing that would take a record outside the store.
+- **What about stores from before the ledger?** They're still read, and their next edit, even an
+  empty one, records their pages as they are. Rule 6 only covers older copies from then on, and
+  only `check` can notice one that was put back earlier, so run it first. Earlier builds can't read
+  a store that has a ledger.
 
 ## Rules that must always hold
 1. A query lists exactly the elements that a walk of the whole graph would find, however long the
@@ -17,7 +24,8 @@ SPEC.md is a brief, so these were decided here. The owner may want another answe
 3. Every element is in exactly one group at each level, even after a crash.
 4. A batch of edits is saved whole or not at all, and once it's reported as done it's never lost.
 5. Commands that run at the same time act as if one ran after the other.
-6. A damaged page is reported, and never turned into a wrong answer.
+6. A damaged page is reported, and never turned into a wrong answer. That includes a page, or a
+   journal, that was replaced by an older copy of itself.
 
 ## Other rules
 - Names and types are UTF-8 of any length, without control characters. They're compared and sorted
