@@ -110,6 +110,7 @@ fn Ledger.updated(
   edit writes: Writes,
 ) -> Sheet {
   claim writes.has_all_of(old writes)
+  claim before PageFile.read(_, _, expected) { expected is not none }
 
   for run in entries.chunks_by(entry => slot_for(entry.page, height)) {
     slot = slot_for(run[0].page, height)

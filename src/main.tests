@@ -216,8 +216,7 @@ test "an older copy of any page is reported, or makes no difference to the answe
   })
 }
 
-// Nothing in a store can tell that all of it was put back, so that's the one way to an older
-// answer.
+// With an older header, the store may pass for an older copy of itself, as NOTES.md says.
 test "older copies of many pages never give a mix of two answers" (seed: u64) with scenarios {
   with_site(() => {
     var rng = random.new(seed)
@@ -249,8 +248,7 @@ test "whatever fails, the ledger is saved with the pages that it lists" with sce
   })
 }
 
-// Earlier builds saved the site in these, before and after stores had ledgers. Don't make them
-// again.
+// Earlier builds saved the site in these, with and without a ledger. Don't make them again.
 const saved_stores = embed "golden/"
 
 test "a store that an earlier build saved can be read and edited" with scenarios {

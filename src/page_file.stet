@@ -44,6 +44,10 @@ pub fn open(folder: Path, access: Access) -> PageFile {
   claim before read_journal(_) { io.lock returned _ }
   claim before io.open_to_write(_, _, _) { io.lock(shared: false) returned _ }
 
+  claim if succeeds {
+    any read_journal(_) returned pages { identical(pages, result.journaled) }
+  }
+
   lock = io.lock("{folder}/", shared: access is :read)
   file = match access {
     :read => io.open("{folder}/pages")
@@ -233,6 +237,10 @@ fn read_journal(folder: Path) -> Map<PageNumber, List<u8>> {
   // A journal is only passed over if it's missing, and not if it can't be read.
   claim if succeeds {
     decode_journal returned _ or io.read failed io.Error { reason: :missing, .. }
+  }
+
+  claim if succeeds {
+    every decode_journal(_) returned pages { identical(pages, result) }
   }
 
   journal = io.read("{folder}/journal") catch io.Error { reason: :missing, .. } { return Map() }

@@ -50,6 +50,9 @@ pub fn create(take file: PageFile) -> Pager {
 }
 
 pub fn open(take file: PageFile) -> Pager {
+  claim before PageFile.read(_, number, _) { number == header_page }
+  claim if succeeds { (result.ledger is none) == (result.header.ledger is none) }
+
   header = decode_header(file.read(header_page))
 
   // The file never shrinks, so this is an older copy of the header. It may be one with no ledger.
@@ -137,6 +140,8 @@ pub fn Pager.ledger_pages(edit self) -> List<PageNumber> {
 }
 
 pub fn Pager.commit(take self) -> Committed {
+  claim before PageFile.read(_, _, expected) { expected is not none or old @ledger is none }
+
   // The header, and every page that was changed or freed, is part of the commit.
   claim before PageFile.commit(_, bodies) {
     bodies.has(header_page) and every number: PageNumber {
