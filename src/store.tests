@@ -1,3 +1,4 @@
+import io
 import system { FakeDisk }
 import ./helpers { after_random_batches, commit }
 import ./signature { Group }
@@ -84,4 +85,18 @@ test "a store is only made once, and only opened once it's made" {
   expect create("store", 1) is :copied
   expect create("store", 1) fails OpenError.already_exists
   expect commit([:link("a", "b")]) fails UnknownElement { name: "a" }
+}
+
+test "an edit that's cut short leaves alone a store that has taken its own store's place" {
+  create_two_dialogs()
+  var batch = begin("store")
+  batch.apply(:put("late", "form"))
+
+  io.rename("store", "moved")
+  expect create("store", 2) is :copied
+  commit([:put("mine", "form")])
+
+  Fs.failing_changes = [each(0..16)]
+  _ = batch.commit() catch _ {}
+  expect shown(0) == "mine"
 }
