@@ -1,5 +1,7 @@
 // These tests run the real main on a simulated machine.
+import io
 import random
+import sim
 import server/scenarios {
   CommandResult, check_all_or_nothing, check_concurrent, run_command, start_command,
 }
@@ -158,6 +160,73 @@ test "two commands at once act as if one ran after the other" (
       second_input: second.input,
     )
   )
+}
+
+// Saves an edit that there's room to journal, but not to copy into the pages.
+fn leave_in_journal(store: Str, edits: Str) {
+  expect run_command("edit {store}", input: long_buttons("search-form", 30)) == CommandResult {}
+  scenarios.main_host().edit_disk(disk => { disk.max_file_size = 7 * 4096 })
+  expect run_command("edit {store}", input: edits).stderr.contains("saved in the journal")
+  scenarios.main_host().edit_disk(disk => { disk.max_file_size = 1 << 30 })
+}
+
+// Keeps `db` as `moved`, and puts `spare` in its place, as a restore from a backup would.
+fn replace_store() {
+  io.rename("db", "moved")
+  io.rename("spare", "db")
+}
+
+// Returns what a command did, and then what both stores hold.
+fn outcome_with_spare(scene: fn() -> CommandResult) -> List<CommandResult> {
+  for store in ["db", "spare"] {
+    for folder in [store, "moved"] { io.remove_tree("./{folder}") }
+    expect run_command("create {store}") == CommandResult {}
+    expect run_command("edit {store} site.txt") == CommandResult {}
+    leave_in_journal(store, "put only-in-{store} form")
+  }
+
+  [scene()] + ["db", "moved"].map(store => run_command("groups {store}"))
+}
+
+test "a command acts on just one store, whenever another takes its place" with scenarios {
+  set_time_limit(120s)
+  command = each("edit db late.txt", "query db form")
+  with_site(() => {
+    scenarios.write_file("late.txt", "put late form")
+    on_first = outcome_with_spare(() => {
+      answer = run_command(command)
+      replace_store()
+      answer
+    })
+
+    on_second = outcome_with_spare(() => {
+      replace_store()
+      run_command(command)
+    })
+
+    expect on_first != on_second and (on_first + on_second).all(answer => answer.exit_code == 0)
+
+    var operation = 0, was_paused = true
+    while was_paused {
+      operation += 1
+      outcome = outcome_with_spare(() => {
+        (answer, paused) = sim.pause_at_file_operation(
+          operation,
+          1m,
+          () => run_command(command),
+          _ => replace_store(),
+        )
+
+        was_paused = paused is not none
+        if not was_paused { replace_store() }
+        answer
+      })
+
+      expect outcome == on_first or outcome == on_second
+    }
+
+    expect operation > 5
+  })
 }
 
 test "a damaged page is reported, or makes no difference to the answer" (position: u16, flip: u8)
