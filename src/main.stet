@@ -40,7 +40,9 @@ data Refused { message: Text }
 // Nothing but a journaled commit changes a store's contents.
 claim never uses files except [
   files.read,
-  io.lock,
+  io.Folder.lock,
+  io.Folder.open_to_edit,
+  io.Folder.open_to_write,
   io.make_folders,
   io.open_to_write,
   page_file.PageFile.commit,

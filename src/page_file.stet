@@ -25,7 +25,7 @@ const record_size = 4 + page_size
 pub type Access = read | write
 
 pub type PageFile {
-  folder: Path,
+  folder: io.Folder,  // It's kept open, since its path may come to name another store.
   lock: io.Lock,
   file: io.File,
   journaled: Map<PageNumber, List<u8>>,  // the pages of a commit that may not be in `file` yet
@@ -38,23 +38,29 @@ pub fn create(folder: Path) {
 }
 
 // Waits until no writer has the store open, and for a writer, until no reader has either.
-pub fn open(folder: Path, access: Access) -> PageFile {
-  // Nothing is opened or read until the store is locked, and a writer's lock isn't shared.
-  claim before io.open(_) { io.lock returned _ }
-  claim before read_journal(_) { io.lock returned _ }
-  claim before io.open_to_write(_, _, _) { io.lock(shared: false) returned _ }
+pub fn open(path: Path, access: Access) -> PageFile {
+  // No file is opened or read until the store is locked, and a writer's lock isn't shared.
+  claim before io.Folder.open(_, _) { io.Folder.lock returned _ }
+  claim before read_journal(_) { io.Folder.lock returned _ }
+  claim before io.Folder.open_to_write(_, _, _, _, _) { io.Folder.lock(shared: false) returned _ }
 
   claim if succeeds {
     any read_journal(_) returned pages { identical(pages, result.journaled) }
   }
 
-  lock = io.lock("{folder}/", shared: access is :read)
-  file = match access {
-    :read => io.open("{folder}/pages")
-    :write => io.open_to_write("{folder}/pages", create: false)
+  folder = match access {
+    :read => io.Folder.open_to_read(path)
+    :write => io.Folder.open_to_edit(path)
   }
 
-  PageFile { folder, lock, file, journaled: read_journal(folder) }
+  lock = folder.lock(shared: access is :read)
+  file = match access {
+    :read => folder.open("pages")
+    :write => folder.open_to_write("pages", create: false)
+  }
+
+  journaled = read_journal(folder)
+  PageFile { folder, lock, file, journaled }
 }
 
 // Returns true if nothing has ever been committed.
@@ -100,9 +106,9 @@ pub type Committed = copied | only_journaled(io.Error)
 // If it fails, the commit has either taken effect in full or not at all.
 pub fn PageFile.commit(take self, take bodies: Map<PageNumber, List<u8>>) -> Committed {
   // Success means that the journal reached the disk, and no page is touched until it has.
-  claim if succeeds { io.save_with(durable: true) returned _ }
-  claim before io.File.write_at(_, _, _) { io.save_with(durable: true) returned _ }
-  claim before io.File.resize(_, _) { io.save_with(durable: true) returned _ }
+  claim if succeeds { io.Folder.save_with(durable: true) returned _ }
+  claim before io.File.write_at(_, _, _) { io.Folder.save_with(durable: true) returned _ }
+  claim before io.File.resize(_, _) { io.Folder.save_with(durable: true) returned _ }
 
   // The journal holds the new pages and those of any journal that it replaces, and no others.
   claim before save_journal(_, saved) {
@@ -130,7 +136,7 @@ pub fn PageFile.commit(take self, take bodies: Map<PageNumber, List<u8>>) -> Com
   }
 
   // The journal is only removed once all that was written to the pages has been synced.
-  claim before io.remove(_, _) { io.File.sync returned _ }
+  claim before io.Folder.remove(_, _, _) { io.File.sync returned _ }
   claim before io.File.write_at(_, _, _) { not io.File.sync called }
   claim before io.File.resize(_, _) { not io.File.sync called }
 
@@ -153,7 +159,7 @@ pub fn PageFile.commit(take self, take bodies: Map<PageNumber, List<u8>>) -> Com
     @file.sync()
 
     // If a power cut brings this journal back, it only repeats what the pages hold.
-    io.remove("{@folder}/journal", durable: false)
+    @folder.remove("journal", durable: false)
   } catch e {
     return :only_journaled(e)
   }
@@ -221,8 +227,8 @@ fn is_intact(number: PageNumber, page: [u8]) -> Bool {
   page.load_le32(0) == checksum(number, page[checksum_size..])
 }
 
-fn save_journal(folder: Path, pages: Map<PageNumber, List<u8>>) {
-  io.save_with("{folder}/journal", add => encode_journal(pages, add))
+fn save_journal(folder: io.Folder, pages: Map<PageNumber, List<u8>>) {
+  folder.save_with("journal", add => encode_journal(pages, add))
 }
 
 fn encode_journal<E>(pages: Map<PageNumber, List<u8>>, add: fn([u8]) fails E) {
@@ -233,17 +239,17 @@ fn encode_journal<E>(pages: Map<PageNumber, List<u8>>, add: fn([u8]) fails E) {
   }
 }
 
-fn read_journal(folder: Path) -> Map<PageNumber, List<u8>> {
+fn read_journal(folder: io.Folder) -> Map<PageNumber, List<u8>> {
   // A journal is only passed over if it's missing, and not if it can't be read.
   claim if succeeds {
-    decode_journal returned _ or io.read failed io.Error { reason: :missing, .. }
+    decode_journal returned _ or io.Folder.read failed io.Error { reason: :missing, .. }
   }
 
   claim if succeeds {
     every decode_journal(_) returned pages { identical(pages, result) }
   }
 
-  journal = io.read("{folder}/journal") catch io.Error { reason: :missing, .. } { return Map() }
+  journal = folder.read("journal") catch io.Error { reason: :missing, .. } { return Map() }
   decode_journal(journal)
 }
 
