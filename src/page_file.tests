@@ -1,4 +1,5 @@
 import system { FakeDisk }
+import tasks
 import ./damage { Damaged }
 
 with Fs, Disk, FileInfo, FileControl = FakeDisk.new()
@@ -103,4 +104,26 @@ test "a journal that's changed or cut short is reported" {
   }
 
   expect open("store", :read) fails Damaged { .. }
+}
+
+// Has the store open for a while, and returns when it got in.
+fn visit(access: Access, stay: Duration) -> MonotonicTime {
+  file = open("store", access)
+  entered = Clock.monotonic()
+  _ = tasks.sleep(stay)
+  _ = take file
+  entered
+}
+
+test "a writer isn't kept out by two readers who take turns" {
+  create_two_pages()
+  start = Clock.monotonic()
+  _ = tasks.map([0s, 1s, 1.5s], delay => {
+    _ = tasks.sleep(delay)
+    if delay == 1.5s {
+      expect visit(:write, 0s) - start < 4s
+    } else {
+      for _ in 0..30 { _ = visit(:read, 2s) }
+    }
+  })
 }
