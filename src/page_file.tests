@@ -1,3 +1,4 @@
+import random
 import system { FakeDisk }
 import tasks
 import ./damage { Damaged }
@@ -106,24 +107,52 @@ test "a journal that's changed or cut short is reported" {
   expect open("store", :read) fails Damaged { .. }
 }
 
-// Has the store open for a while, and returns when it got in.
-fn visit(access: Access, stay: Duration) -> MonotonicTime {
+data Visit { access: Access, waited: Duration, entered: MonotonicTime, left: MonotonicTime }
+
+// Has the store open for a while.
+fn visit(access: Access, stay: Duration) -> Visit {
+  arrived = Clock.monotonic()
   file = open("store", access)
   entered = Clock.monotonic()
   _ = tasks.sleep(stay)
+  left = Clock.monotonic()
   _ = take file
-  entered
+  Visit { access, waited: entered - arrived, entered, left }
 }
 
 test "a writer isn't kept out by two readers who take turns" {
   create_two_pages()
-  start = Clock.monotonic()
   _ = tasks.map([0s, 1s, 1.5s], delay => {
     _ = tasks.sleep(delay)
     if delay == 1.5s {
-      expect visit(:write, 0s) - start < 4s
+      expect visit(:write, 0s).waited < 2.5s
     } else {
       for _ in 0..30 { _ = visit(:read, 2s) }
     }
   })
+}
+
+test "how long anyone waits depends on the writers, and not on how many read" (seed: u64) {
+  create_two_pages()
+  var rng = random.new(seed)
+  (writers, readers) = (rng.below(4), rng.below(6))
+  plans = List.filled_by(writers + readers, _ => {
+    (Duration.from_ms(rng.below(3000)), Duration.from_ms(500 + rng.below(500)))
+  })
+
+  visits = tasks
+    .map_index(plans.size, i => {
+      (delay, stay) = plans[i]
+      _ = tasks.sleep(delay)
+      if i < writers { [visit(:write, stay)] } else { List.filled_by(20, _ => visit(:read, stay)) }
+    })
+    .flat_map(own => own)
+
+  for one in visits {
+    // Each writer may take a second for the readers before it, and a second for itself.
+    expect one.waited <= 2.2s * writers + 100ms
+    if one.access is :write {
+      expect visits.count(other => other.entered < one.left and one.entered < other.left) == 1
+    }
+  }
 }
