@@ -35,7 +35,10 @@ SPEC.md is a brief, so these were decided here. The owner may want another answe
 - An edit other than `put` that names an unknown element refuses the whole batch.
 - A query with no matches, or with a type that no element has, prints nothing and exits with 0.
 - The depth is from 0 to 65,535. It only affects speed and size, and never a query's answer.
-- A command waits while an edit has the store, and an edit waits for all others.
+- An edit waits for the commands that have the store, and later ones wait for the edit. So a stream
+  of queries can't keep it out. Several edits that are waiting go in no particular order.
+- A command stays with the store that it opened. If the folder is moved, it finishes there, and if
+  it's removed, an edit exits with 3. The files in the folder can't be symbolic links.
 - If a change is journaled but can't be copied into the pages, as on a full disk, the command warns
   and exits with 0. The change is saved, and the next edit, even an empty one, finishes it.
 - Freed pages are used again, but the file doesn't shrink. It holds at most 2^32 pages, or 16 TiB.

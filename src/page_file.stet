@@ -39,10 +39,12 @@ pub fn create(folder: Path) {
 
 // Waits until no writer has the store open, and for a writer, until no reader has either.
 pub fn open(path: Path, access: Access) -> PageFile {
-  // No file is opened or read until the store is locked, and a writer's lock isn't shared.
-  claim before io.Folder.open(_, _) { io.Folder.lock returned _ }
+  // The journal isn't read until the store is locked, and a writer's lock isn't shared.
   claim before read_journal(_) { io.Folder.lock returned _ }
-  claim before io.Folder.open_to_write(_, _, _, _, _) { io.Folder.lock(shared: false) returned _ }
+  claim if succeeds and access is :write { io.Folder.lock(shared: false) returned _ }
+
+  // The pages may have been replaced during the wait, so they're opened after it.
+  claim after io.Folder.lock(_, _, _) returned _ { open_pages called }
 
   claim if succeeds {
     any read_journal(_) returned pages { identical(pages, result.journaled) }
@@ -53,14 +55,27 @@ pub fn open(path: Path, access: Access) -> PageFile {
     :write => io.Folder.open_to_edit(path)
   }
 
+  lock = wait_for_turn(folder, access)
+  file = open_pages(folder, access)
+  journaled = read_journal(folder)
+  PageFile { folder, lock, file, journaled }
+}
+
+// Readers who overlap would never leave the folder's lock free for a writer. So everyone holds a
+// lock on the pages while they wait for it, and a writer's keeps later readers out.
+fn wait_for_turn(folder: io.Folder, access: Access) -> io.Lock {
+  gate = open_pages(folder, access)
+  gate.lock(shared: access is :read)
   lock = folder.lock(shared: access is :read)
-  file = match access {
+  _ = take gate
+  lock
+}
+
+fn open_pages(folder: io.Folder, access: Access) -> io.File {
+  match access {
     :read => folder.open("pages")
     :write => folder.open_to_write("pages", create: false)
   }
-
-  journaled = read_journal(folder)
-  PageFile { folder, lock, file, journaled }
 }
 
 // Returns true if nothing has ever been committed.
