@@ -242,6 +242,14 @@ test "a damaged page is reported, or makes no difference to the answer" (positio
   })
 }
 
+test "a store whose pages were emptied is damaged, and isn't made again" with scenarios {
+  with_site(() => {
+    scenarios.write_file("db/pages", "")
+    expect run_command("check db") == failure(4, "the store is damaged: page 0 is missing")
+    expect run_command("create db") == failure(1, "there's already a store in that folder")
+  })
+}
+
 fn read_pages() -> List<u8> {
   scenarios.read_file_bytes("db/pages") else panic("the store was made")
 }
