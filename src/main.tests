@@ -250,6 +250,28 @@ test "a store whose pages were emptied is damaged, and isn't made again" with sc
   })
 }
 
+test "a store that has lost any part of its pages never passes for a new one" with scenarios {
+  has_journal = each(false, true)
+  with_site(() => {
+    leave_in_journal("db", "put late form")
+    if not has_journal { expect run_command("edit db") == CommandResult {} }
+    (pages, right) = (read_pages(), run_command(dialog_query))
+
+    // Without either file, nothing is left of the store.
+    if has_journal and each(false, true) {
+      scenarios.remove_file("db/pages")
+    } else {
+      scenarios.write_file("db/pages", pages[..each(0, 1, 4095, 4096, 8192, pages.size / 2)])
+    }
+
+    expect run_command("check db").exit_code == 4
+    expect_right_or_reported(dialog_query, right)
+    damaged = scenarios.read_file_bytes("db/pages")
+    expect run_command("create db") == failure(1, "there's already a store in that folder")
+    expect scenarios.read_file_bytes("db/pages") == damaged
+  })
+}
+
 fn read_pages() -> List<u8> {
   scenarios.read_file_bytes("db/pages") else panic("the store was made")
 }
