@@ -41,4 +41,6 @@ SPEC.md is a brief, so these were decided here. The owner may want another answe
   it's removed, an edit exits with 3. The files in the folder can't be symbolic links.
 - If a change is journaled but can't be copied into the pages, as on a full disk, the command warns
   and exits with 0. The change is saved, and the next edit, even an empty one, finishes it.
+- An empty `pages` with no journal is a damaged store, and `create` won't replace it. An earlier
+  build could leave one if its `create` was cut short. Remove the folder to start again.
 - Freed pages are used again, but the file doesn't shrink. It holds at most 2^32 pages, or 16 TiB.

@@ -1,4 +1,5 @@
 // Helpers that several modules' tests share.
+import io
 import random
 import ./model { Model }
 import ./page_file
@@ -8,7 +9,7 @@ import ./tables { Tables }
 import ./tree { Tree }
 
 pub fn new_tables() -> Tables {
-  page_file.create("store")
+  io.make_folders("store")
   Tables.new(Tree.new(pager.create(page_file.open("store", :write))))
 }
 

@@ -1,3 +1,4 @@
+import io
 import random
 import system { FakeDisk }
 import ./damage { Damaged }
@@ -8,7 +9,7 @@ with Fs, Disk, FileInfo, FileControl = FakeDisk.new()
 type Book { top: Top = Top {}, page_count: u32 = 1 }
 
 fn new_book() -> Book {
-  page_file.create("store")
+  io.make_folders("store")
   expect page_file.open("store", :write).commit(Map.of_pairs([(u32(0), List<u8>())])) is :copied
   Book {}
 }

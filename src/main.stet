@@ -45,7 +45,6 @@ claim never uses files except [
   io.Folder.open_to_edit,
   io.Folder.open_to_write,
   io.make_folders,
-  io.open_to_write,
   page_file.PageFile.commit,
 ]
 

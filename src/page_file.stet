@@ -27,14 +27,8 @@ pub type Access = read | write
 pub type PageFile {
   folder: io.Folder,  // It's kept open, since its path may come to name another store.
   lock: io.Lock,
-  file: io.File,
+  file: io.File?,                        // The first commit makes it, once its journal is saved.
   journaled: Map<PageNumber, List<u8>>,  // the pages of a commit that may not be in `file` yet
-}
-
-// Makes the folder and an empty file, unless they're there already.
-pub fn create(folder: Path) {
-  io.make_folders(folder)
-  _ = io.open_to_write("{folder}/pages")
 }
 
 // Waits until no writer has the store open, and for a writer, until no reader has either.
@@ -45,6 +39,9 @@ pub fn open(path: Path, access: Access) -> PageFile {
 
   // The pages may have been replaced during the wait, so they're opened after it.
   claim after io.Folder.lock(_, _, _) returned _ { open_pages called }
+
+  // Only a commit makes the file.
+  claim before io.Folder.open_to_write(_, _, create, _, _) { not create }
 
   claim if succeeds {
     any read_journal(_) returned pages { identical(pages, result.journaled) }
@@ -65,24 +62,30 @@ pub fn open(path: Path, access: Access) -> PageFile {
 // lock on the pages while they wait for it, and a writer's keeps later readers out.
 fn wait_for_turn(folder: io.Folder, access: Access) -> io.Lock {
   gate = open_pages(folder, access)
-  gate.lock(shared: access is :read)
+  if gate is some(file) { file.lock(shared: access is :read) }
   lock = folder.lock(shared: access is :read)
   _ = take gate
   lock
 }
 
-fn open_pages(folder: io.Folder, access: Access) -> io.File {
-  match access {
-    :read => folder.open("pages")
-    :write => folder.open_to_write("pages", create: false)
+fn open_pages(folder: io.Folder, access: Access) -> io.File? {
+  {
+    match access {
+      :read => some(folder.open("pages"))
+      :write => some(folder.open_to_write("pages", create: false))
+    }
+  } catch io.Error { reason: :missing, .. } {
+    none
   }
 }
 
 // Returns true if nothing has ever been committed.
-pub fn PageFile.is_empty(self) -> Bool { @journaled.is_empty() and @file.size() == 0 }
+pub fn PageFile.is_empty(self) -> Bool { @journaled.is_empty() and @file is none }
 
 // Counts the pages in the file itself, which may not have all of the journal's yet.
-pub fn PageFile.page_count(self) -> Int { @file.size().ceil_div(page_size) }
+pub fn PageFile.page_count(self) -> Int {
+  if @file is some(file) { file.size().ceil_div(page_size) } else { 0 }
+}
 
 // Returns a page's body, padded with zeros. If a checksum is expected, the page has to have it.
 pub fn PageFile.read(self, number: PageNumber, expected: u32? = none) -> List<u8> {
@@ -96,7 +99,7 @@ pub fn PageFile.read(self, number: PageNumber, expected: u32? = none) -> List<u8
   page = if @journaled.get(number) is some(journaled) {
     copy journaled
   } else {
-    @file.read_exact(offset(number), page_size) else fail damaged("page {number} is missing")
+    @read_from_file(number) else fail damaged("page {number} is missing")
   }
 
   if not is_intact(number, page) { fail damaged("page {number} has the wrong checksum") }
@@ -110,8 +113,12 @@ pub fn PageFile.read(self, number: PageNumber, expected: u32? = none) -> List<u8
 // Returns the body that the journal stands in for, if the file has a whole one.
 pub fn PageFile.read_superseded(self, number: PageNumber) -> List<u8>? {
   if not @journaled.has(number) { return none }
-  page = try @file.read_exact(offset(number), page_size)
+  page = try @read_from_file(number)
   if is_intact(number, page) { some(copy page[checksum_size..]) } else { none }
+}
+
+fn PageFile.read_from_file(self, number: PageNumber) -> List<u8>? {
+  if @file is some(file) { file.read_exact(offset(number), page_size) } else { none }
 }
 
 // What became of a commit that has taken effect.
@@ -124,6 +131,11 @@ pub fn PageFile.commit(take self, take bodies: Map<PageNumber, List<u8>>) -> Com
   claim if succeeds { io.Folder.save_with(durable: true) returned _ }
   claim before io.File.write_at(_, _, _) { io.Folder.save_with(durable: true) returned _ }
   claim before io.File.resize(_, _) { io.Folder.save_with(durable: true) returned _ }
+
+  // The file isn't made before then either, so one that's empty and has no journal is damaged.
+  claim before io.Folder.open_to_write(_, _, _, _, _) {
+    io.Folder.save_with(durable: true) returned _
+  }
 
   // The journal holds the new pages and those of any journal that it replaces, and no others.
   claim before save_journal(_, saved) {
@@ -161,17 +173,18 @@ pub fn PageFile.commit(take self, take bodies: Map<PageNumber, List<u8>>) -> Com
 
   save_journal(@folder, pages)
   {
-    if is_recovering { cut_journaled_tail(@file, pages) }
+    file = take @file else @folder.open_to_write("pages")
+    if is_recovering { cut_journaled_tail(file, pages) }
     numbers = pages.keys().sorted()
     for at, number in numbers {
       invariant every i in 0..at {
         pages.has(numbers[i]) and is_written(numbers[i], pages[numbers[i]])
       }
 
-      @file.write_at(offset(number), pages[number])
+      file.write_at(offset(number), pages[number])
     }
 
-    @file.sync()
+    file.sync()
 
     // If a power cut brings this journal back, it only repeats what the pages hold.
     @folder.remove("journal", durable: false)

@@ -26,7 +26,7 @@ fn contents() -> List<u8> {
 }
 
 fn create_two_pages() {
-  create("store")
+  io.make_folders("store")
   expect fill([0, 1], 1) is :copied
 }
 
@@ -39,7 +39,7 @@ fn leave_a_journal() {
 }
 
 test "a commit replaces and adds pages, and leaves no journal" {
-  create("store")
+  io.make_folders("store")
   expect open("store", :read).is_empty()
   expect fill([0, 1], 1) is :copied and fill([2, 1], 2) is :copied
   expect contents() == [1, 2, 2] and not Fs.files.has("store/journal")

@@ -3,7 +3,7 @@ import system { FakeDisk }
 with Fs, Disk, FileInfo, FileControl = FakeDisk.new()
 
 fn new_pager() -> Pager {
-  page_file.create("store")
+  io.make_folders("store")
   create(page_file.open("store", :write))
 }
 

@@ -24,7 +24,7 @@ pub fn create(folder: Path, depth: Level) -> Committed {
     tables.rows.depth() == depth and is_exact(tables.rows, depth)
   }
 
-  page_file.create(folder)
+  io.make_folders(folder)
   file = page_file.open(folder, :write)
   if not file.is_empty() { fail OpenError.already_exists }
 
@@ -45,7 +45,7 @@ fn open(folder: Path, access: Access, saved: ProofOnly<Rows>) -> Store {
     fail OpenError.no_store
   }
 
-  if file.is_empty() { fail OpenError.no_store }  // Its creation was cut short.
+  if file.is_empty() { fail OpenError.no_store }
 
   var tables = Tables.new(Tree.new(pager.open(file)), saved)
   depth = tables.number(:depth, []) else fail damaged("the depth is missing")

@@ -80,7 +80,7 @@ test "removing every element leaves no rows behind" {
 
 test "a store is only made once, and only opened once it's made" {
   expect open_to_read("store") fails OpenError.no_store
-  page_file.create("store")
+  io.make_folders("store")
   expect begin("store") fails OpenError.no_store
   expect create("store", 1) is :copied
   expect create("store", 1) fails OpenError.already_exists

@@ -1,3 +1,4 @@
+import io
 import random
 import system { FakeDisk }
 import ./damage { Damaged }
@@ -7,7 +8,7 @@ with Fs, Disk, FileInfo, FileControl = FakeDisk.new()
 type Entries = List<(List<u8>, List<u8>)>
 
 fn new_tree() -> Tree {
-  page_file.create("store")
+  io.make_folders("store")
   Tree.new(pager.create(page_file.open("store", :write)))
 }
 
