@@ -80,6 +80,14 @@ test "one bad line refuses the whole batch" with scenarios {
   })
 }
 
+test "a comment doesn't swallow the edits after it when lines end in CR alone" with scenarios {
+  with_site(() => {
+    expect run_command("edit db", input: "put nav menu\n# It's labeled now.\rput close button\r")
+      == failure(1, "line 2: a line has to end in LF or CR LF")
+    expect run_command("query db menu") == CommandResult {}
+  })
+}
+
 test "each kind of failure has its exit code" with scenarios {
   with_site(() => {
     expect run_command("create db") == failure(1, "there's already a store in that folder")
