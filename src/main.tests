@@ -88,6 +88,43 @@ test "a comment doesn't swallow the edits after it when lines end in CR alone" w
   })
 }
 
+type Line = an_edit | comment | blank
+
+table LineEnd | text: Str | is_usual: Bool {
+  lf          | "\n"      | true
+  cr_lf       | "\r\n"    | true
+  cr          | "\r"      | false
+  lf_cr       | "\n\r"    | false
+  cr_cr_lf    | "\r\r\n"  | false
+}
+
+test "however its lines end, a batch is saved whole or refused" (lines: List<(Line, LineEnd)>)
+    with scenarios {
+  var input = "", names = List<Text>()
+  for n, (line, end) in lines {
+    match line {
+      :an_edit => {
+        input.add("put m{n} menu")
+        names.push("m{n}")
+      }
+      :comment => input.add("# put c{n} menu")
+      :blank => {}
+    }
+
+    input.add(end.text)
+  }
+
+  with_site(() => {
+    exit_code = run_command("edit db", input: input).exit_code
+    saved = run_command("query db menu").stdout
+    if exit_code == 0 {
+      expect saved == names.sorted().map(name => "{name}\n").join("")
+    } else {
+      expect exit_code == 1 and saved == "" and lines.any(((_, end)) => not end.is_usual)
+    }
+  })
+}
+
 test "each kind of failure has its exit code" with scenarios {
   with_site(() => {
     expect run_command("create db") == failure(1, "there's already a store in that folder")
