@@ -32,6 +32,7 @@ SPEC.md is a brief, so these were decided here. The owner may want another answe
   by their bytes, so case and the spaces inside a type matter.
 - Edits skip blank lines, and lines that begin with `#`. They're applied in order, so an element has
   to be put before it's linked.
+- Lines end in LF or CR LF. A CR inside a line, even a comment, refuses the batch.
 - An edit other than `put` that names an unknown element refuses the whole batch.
 - A query with no matches, or with a type that no element has, prints nothing and exits with 0.
 - The depth is from 0 to 65,535. It only affects speed and size, and never a query's answer.

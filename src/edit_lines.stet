@@ -3,6 +3,7 @@ import ./store { Edit }
 
 pub table Problem   | message: LogLine {
   not_utf8          | "the line isn't UTF-8"
+  lone_cr           | "a line has to end in LF or CR LF"
   control_character | "names and types can't have control characters"
   not_an_edit       | "expected put NAME TYPE, remove NAME, link PARENT CHILD or unlink PARENT CHILD"
 }
@@ -10,6 +11,9 @@ pub table Problem   | message: LogLine {
 // Returns none for a blank line or a comment.
 pub fn parse(line: [u8]) -> Edit? {
   text = line.utf8() else fail Problem.not_utf8
+
+  // This may be several lines, and a comment would hide the rest.
+  if text.trim().has('\r') { fail Problem.lone_cr }
   if text.is_blank() or text.trim_start().starts_with("#") { return none }
 
   // A type is the rest of its line, so it may have spaces.
