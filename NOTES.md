@@ -14,7 +14,20 @@ SPEC.md is a brief, so these were decided here. The owner may want another answe
 - **What about stores from before the ledger?** They're still read, and their next edit, even an
   empty one, records their pages as they are. Rule 6 only covers older copies from then on, and
   only `check` can notice one that was put back earlier, so run it first. Earlier builds can't read
-  a store that has a ledger.
+  a store that has a ledger, and call it damaged. That edit could run `check` itself, and refuse a
+  store that fails, but it would then take as long as `check`.
+- **Should names that were made to collide stay fast?** They don't. Names and types are found by an
+  unkeyed 32-bit hash, so someone who chooses them can make loading quadratic: 10,000 took 8 s. The
+  answers stay right. A keyed hash would end that, but would change the format.
+- **May the files be replaced one by one?** No, only the whole folder. If `pages` alone is restored,
+  during an edit or beside a journal, the store is reported as damaged or the journal undoes the
+  restore, and that edit may still exit with 0. Refusing it would take a journal that names the
+  pages it follows, which changes the format.
+- **Should a batch have to mark its end?** It doesn't. If the program that writes to the pipe dies,
+  what it sent is saved, and a last line cut to `put b unlabeled` gives that type. Requiring a final
+  LF would catch only some of those, and refuse files that lack one.
+- **Should the journal be as private as the pages?** It gets the usual permissions of a new file,
+  even after a `chmod` of `pages`. So restrict the folder.
 
 ## Rules that must always hold
 1. A query lists exactly the elements that a walk of the whole graph would find, however long the
@@ -28,8 +41,9 @@ SPEC.md is a brief, so these were decided here. The owner may want another answe
    journal, that was replaced by an older copy of itself.
 
 ## Other rules
-- Names and types are UTF-8 of any length, without control characters. They're compared and sorted
-  by their bytes, so case and the spaces inside a type matter.
+- Names and types are UTF-8 of any length, without control characters or marks that change the
+  direction of text. They're compared and sorted by their bytes, so case and the spaces inside a
+  type matter.
 - Edits skip blank lines, and lines that begin with `#`. They're applied in order, so an element has
   to be put before it's linked.
 - Lines end in LF or CR LF. A CR inside a line, even a comment, refuses the batch.
