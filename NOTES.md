@@ -1,10 +1,13 @@
 # Notes
 
 ## Open questions
-SPEC.md is a brief, so these were decided here. The owner may want another answer.
+None.
+
+## Settled questions
+SPEC.md is a brief, so these were decided here. The owner has accepted each answer.
 - **What is a path?** A list of types, in which each step is a direct link from a parent to a child.
   It may start at any element, and may go around a cycle. Its answer is the elements at its end.
-  There are no wildcards, and no step that skips containers.
+  A query has no wildcards, and no step that skips containers. Those belong to `find`'s patterns.
 - **What does the depth count?** Links. At depth 2, the groups alone answer dialog, form, button.
 - **Do two parents in one group count twice?** No. Only the set of the parents' groups matters.
 - **Can the depth change?** No. It's chosen when the store is created.
@@ -14,8 +17,8 @@ SPEC.md is a brief, so these were decided here. The owner may want another answe
 - **What about stores from before the ledger?** They're still read, and their next edit, even an
   empty one, records their pages as they are. Rule 6 only covers older copies from then on, and
   only `check` can notice one that was put back earlier, so run it first. Earlier builds can't read
-  a store that has a ledger, and call it damaged. That edit could run `check` itself, and refuse a
-  store that fails, but it would then take as long as `check`.
+  a store that has a ledger, and call it damaged. That edit doesn't run `check` itself, since it
+  would then take as long as `check`.
 - **Should names that were made to collide stay fast?** They don't. Names and types are found by an
   unkeyed 32-bit hash, so someone who chooses them can make loading quadratic: 10,000 took 8 s. The
   answers stay right. A keyed hash would end that, but would change the format.
@@ -39,6 +42,11 @@ SPEC.md is a brief, so these were decided here. The owner may want another answe
 5. Commands that run at the same time act as if one ran after the other.
 6. A damaged page is reported, and never turned into a wrong answer. That includes a page, or a
    journal, that was replaced by an older copy of itself.
+7. `find` lists exactly what a walk of the whole graph would, whatever the depth and whatever edits
+   led there. With plain types alone, that's what `query` lists.
+8. Every route that `find` shows is in the graph, matches the pattern, has no avoided type, and is a
+   shortest one.
+9. A command uses only pages that it opened after its turn came.
 
 ## Other rules
 - Names and types are UTF-8 of any length, without control characters or marks that change the
@@ -49,7 +57,12 @@ SPEC.md is a brief, so these were decided here. The owner may want another answe
 - Lines end in LF or CR LF. A CR inside a line, even a comment, refuses the batch.
 - An edit other than `put` that names an unknown element refuses the whole batch.
 - A query with no matches, or with a type that no element has, prints nothing and exits with 0.
-- The depth is from 0 to 65,535. It only affects speed and size, and never a query's answer.
+- `find` warns of unknown types in the order that they're written, the pattern's before `--avoid`'s.
+  A type that some element has gets no warning, even if it's both in the pattern and avoided.
+- A step that begins with a dash goes after `--` or a backslash, and such a type is avoided by
+  `--avoid=TYPE`.
+- The depth is from 0 to 65,535. It only affects speed and size, and never an answer of `query` or
+  `find`.
 - An edit waits for the commands that have the store, and later ones wait for the edit. So a stream
   of queries can't keep it out. Several edits that are waiting go in no particular order.
 - A command stays with the store that it opened. If the folder is moved, it finishes there, and if
