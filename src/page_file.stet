@@ -36,9 +36,25 @@ pub fn open(path: Path, access: Access) -> PageFile {
   // The journal isn't read until the store is locked, and a writer's lock isn't shared.
   claim before read_journal(_) { io.Folder.lock returned _ }
   claim if succeeds and access is :write { io.Folder.lock(shared: false) returned _ }
+  claim if access is :read { io.Folder.open_to_write never called }
 
-  // The pages may have been replaced during the wait, so they're opened after it.
-  claim after io.Folder.lock(_, _, _) returned _ { open_pages called }
+  // The pages may have been replaced during the wait. So the file that's kept was opened after it,
+  // or found to be missing after it, and the one that was opened before it is only ever locked.
+  claim if succeeds { io.Folder.lock returned _ }
+  claim if succeeds {
+    after io.Folder.lock(_, _, _) returned _ { was_opened(result.file) }
+  }
+
+  claim before io.Folder.lock(_, _, _) { not io.Folder.lock called }
+  claim never uses files except [
+    io.File.lock,
+    io.Folder.lock,
+    io.Folder.open,
+    io.Folder.open_to_edit,
+    io.Folder.open_to_read,
+    io.Folder.open_to_write,
+    io.Folder.read,
+  ]
 
   // Only a commit makes the file.
   claim before io.Folder.open_to_write(_, _, create, _, _) { not create }
@@ -56,6 +72,19 @@ pub fn open(path: Path, access: Access) -> PageFile {
   file = open_pages(folder, access)
   journaled = read_journal(folder)
   PageFile { folder, lock, file, journaled }
+}
+
+// This is what came of an attempt to open the pages.
+spec fn was_opened(pages: io.File?) -> Bool {
+  if pages is some(file) {
+    (any io.Folder.open(_, name) returned opened { name == "pages" and identical(opened, file) })
+      or any io.Folder.open_to_write(_, name, _, _, _) returned opened {
+        name == "pages" and identical(opened, file)
+      }
+  } else {
+    io.Folder.open failed io.Error { reason: :missing, .. }
+      or io.Folder.open_to_write failed io.Error { reason: :missing, .. }
+  }
 }
 
 // Readers who overlap would never leave the folder's lock free for a writer. So everyone holds a
