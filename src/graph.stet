@@ -229,6 +229,14 @@ pub fn children(edit tables: Tables, parent: Element) -> List<Element> {
   tables.list(:children, [parent.id]).map(id => Element { id })
 }
 
+pub data Link { parent: Element, child: Element }
+
+// Reads every link in one pass, which is far quicker than asking for each element's.
+pub fn links(edit tables: Tables) -> List<Link> {
+  tables.pairs(:parents, [])
+    .map(((child, parent)) => Link { parent: Element { id: parent }, child: Element { id: child } })
+}
+
 pub fn is_linked(edit tables: Tables, parent: Element, child: Element) -> Bool {
   tables.has(:children, [parent.id, child.id])
 }

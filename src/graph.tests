@@ -11,6 +11,7 @@ test "a link is seen from both ends, and only counts once" {
 
   expect link(edit tables, form, button) and not link(edit tables, form, button)
   expect children(edit tables, form) == [button] and parents(edit tables, button) == [form]
+  expect links(edit tables) == [Link { parent: form, child: button }]
   expect not unlink(edit tables, button, form) and unlink(edit tables, form, button)
   expect children(edit tables, form).is_empty() and parents(edit tables, button).is_empty()
 }

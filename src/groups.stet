@@ -60,6 +60,11 @@ pub fn all(edit tables: Tables) -> List<Group> {
   signatures.ids(edit tables).map(id => Group { id })
 }
 
+// Returns the groups of level 0. Their signatures are the ones whose first byte is 0.
+pub fn types(edit tables: Tables) -> List<Group> {
+  tables.ids_beginning_with(:group_signatures, 0).map(id => Group { id })
+}
+
 pub fn size(edit tables: Tables, group: Group) -> Number {
   claim if succeeds and tables.reads_agree { old tables.reads_agree }
   claim if succeeds and tables.reads_agree {

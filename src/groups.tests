@@ -15,6 +15,7 @@ test "a group's links follow its signature, and it goes when its last member lea
   group = create(edit tables, in_form)
   join(edit tables, 1, group, [ok, cancel])
   expect find(edit tables, in_form) == group and below(edit tables, form, button) == [group]
+  expect types(edit tables) == [form, menu, button]
   expect size(edit tables, group) == 2 and group_of(edit tables, 1, ok) == group
 
   redefine(edit tables, group, in_menu)

@@ -151,6 +151,22 @@ pub spec fn Rows.text(self, table: Table, id: Number) -> List<u8>? {
   @texts.get(Row { table, first: id })
 }
 
+pub spec fn Rows.begins_with(self, table: Table, id: Number, first: u8) -> Bool {
+  @text(table, id) is some(text) and text.first() == first
+}
+
+// These are the last two numbers of the rows that begin with the prefix.
+pub spec fn Rows.has_pairs(
+  self,
+  table: Table,
+  prefix: [Number],
+  pairs: [(Number, Number)],
+) -> Bool {
+  every a: Number {
+    every b: Number { pairs.has((a, b)) == @has(row(table, prefix + [a, b])) }
+  }
+}
+
 pub spec fn Rows.with_number(self, row: Row, number: Number) -> Rows {
   Rows { ..self, numbers: @numbers.with_entry(row, number) }
 }

@@ -130,6 +130,23 @@ fn Tables.numbers_after(edit self, table: Table, prefix: [Number]) -> List<Numbe
   found
 }
 
+// Returns the two numbers that follow `prefix` in each row that begins with it, in order.
+pub fn Tables.pairs(edit self, table: Table, prefix: [Number]) -> List<(Number, Number)> {
+  proved require prefix.size + 2 == table.key_size
+  claim if succeeds and @reads_agree { old @reads_agree and @rows.has_pairs(table, prefix, result) }
+
+  start = encode_key(table, prefix)
+  var found = List<(Number, Number)>()
+  @tree.scan(start, (key, _) => found.push(first_two(key[start.size..])))
+  @reads_agree = proof_only(@reads_agree and @rows.has_pairs(table, prefix, found))
+  found
+}
+
+fn first_two(bytes: [u8]) -> (Number, Number) {
+  (first, rest) = numbers.split_first(bytes)
+  (first, numbers.split_first(rest).0)
+}
+
 pub fn Tables.row_count(edit self, table: Table) -> Int {
   var count = 0
   @tree.scan([table.code], (_, _) => { count += 1 })
@@ -197,5 +214,23 @@ pub fn Tables.remove_bytes(edit self, table: Table, id: Number) {
 pub fn Tables.ids(edit self, table: Table) -> List<Number> {
   var ids = @numbers_after(table, [])
   ids.dedup()  // A long text has several rows.
+  ids
+}
+
+// Returns the ids whose bytes begin with this one.
+pub fn Tables.ids_beginning_with(edit self, table: Table, first: u8) -> List<Number> {
+  claim if succeeds and @reads_agree {
+    old @reads_agree and every id: Number { result.has(id) == @rows.begins_with(table, id, first) }
+  }
+
+  var ids = List<Number>()
+  @tree.scan([table.code], (key, value) => {
+    (id, piece) = first_two(key[1..])
+    if piece == 0 and value.first() == first { ids.push(id) }
+  })
+
+  @reads_agree = proof_only(
+    @reads_agree and every id: Number { ids.has(id) == @rows.begins_with(table, id, first) }
+  )
   ids
 }

@@ -57,6 +57,11 @@ test "the tables agree with a Map of their rows, across commits" (seed: u64) {
       }
 
       expect tables.ids(table) == ids.filter(id => texts.has((table, id)))
+      for first in [0, u8.wrap(step), u8.wrap(step + max_value_size)] {
+        expect tables.ids_beginning_with(table, first)
+          == ids.filter(id => texts.get((table, id))?.first() == first)
+      }
+
       continue
     }
 
@@ -72,6 +77,13 @@ test "the tables agree with a Map of their rows, across commits" (seed: u64) {
     if key.size > 0 {
       prefix = key[..key.size - 1]
       expect tables.list(table, prefix) == ids.filter(id => numbered.has((table, prefix + [id])))
+    }
+
+    if key.size > 1 {
+      prefix = key[..key.size - 2]
+      expect tables.pairs(table, prefix) == ids.flat_map(
+        a => ids.filter(b => numbered.has((table, prefix + [a, b]))).map(b => (a, b))
+      )
     }
 
     if step % 50 == 0 {
