@@ -1,5 +1,6 @@
-// A slow and plain version of SPEC.md, which shares no code with the engine.
+// A slow and plain version of SPEC.md and of `find`, which shares no code with the engine.
 import random
+import ./pattern { Search }
 import ./store { Edit }
 
 pub type Model {
@@ -57,10 +58,76 @@ pub fn Model.walk(self, path: [Text]) -> List<Text> {
   reached.keys().sorted()
 }
 
+// Returns the best matching route for each element that the search lists, in order of their names.
+pub fn Model.routes(self, search: Search) -> List<(Text, List<Text>)> {
+  var routes: List<List<Text>> = [[]]
+  for step in search.pattern.steps {
+    match step {
+      :one_of(types) => routes = best_of(@extended(routes, search.avoided, types))
+      :any_type => routes = best_of(@extended(routes, search.avoided, none))
+      :gap => loop {
+        more = best_of(routes + @extended(routes, search.avoided, none))
+        if more == routes { break }
+        routes = more
+      }
+    }
+  }
+
+  by_end = routes.group_by(route => route[if search.listed is :first { 0 } else { route.size - 1 }])
+  by_end.keys().sorted().map(name => (name, by_end[name][0]))
+}
+
+// Adds one more element to each route, in every way.
+fn Model.extended(
+  self,
+  routes: [List<Text>],
+  avoided: [Text],
+  wanted: Set<Text>?,
+) -> List<List<Text>> {
+  var longer = List<List<Text>>()
+  for name, kind in @types {
+    if avoided.has(kind) or (wanted is some(types) and not types.has(kind)) { continue }
+    for route in routes {
+      if route.is_empty() or @links.has((route[route.size - 1], name)) {
+        longer.push(route + [name])
+      }
+    }
+  }
+
+  longer
+}
+
+// Keeps the best route between each two elements, and lists the best of those first.
+fn best_of(routes: [List<Text>]) -> List<List<Text>> {
+  var ends = Set<(Text, Text)>()
+  routes
+    .sorted_by(route => (route.size, route[..]))
+    .filter(route => ends.add((route[0], route[route.size - 1])))
+}
+
 pub const kinds: List<Text> = ["dialog", "form", "unlabeled button"]
 
 // Favors the first kinds, so that long paths often have matches.
 pub fn random_kind(edit rng: random.Rng) -> Text { kinds[rng.below(1 + rng.below(kinds.size))] }
+
+// No element ever has the type `typo`.
+pub fn random_search(edit rng: random.Rng) -> Search {
+  var words = List<Text>()
+  for _ in 0..=rng.below(5) {
+    if not words.is_empty() and rng.below(4) == 0 { words.push("...") }
+    words.push(match rng.below(8) {
+      0 | 1 => "*"
+      2 => "{random_kind(edit rng)}|{(kinds + ["typo"])[rng.below(4)]}"
+      else => random_kind(edit rng)
+    })
+  }
+
+  Search {
+    pattern: pattern.parse(words) catch _ { panic("the pattern is right") },
+    avoided: (kinds + ["typo"]).filter(_ => rng.below(10) == 0),
+    listed: if rng.below(3) == 0 { :first } else { :last },
+  }
+}
 
 // Picks an edit that this graph accepts. Few names, types and links make for groups that are often
 // shared, split and rejoined.

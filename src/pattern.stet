@@ -6,6 +6,10 @@ pub type Step<T: Key> =
   | any_type        // takes one element
   | gap             // takes any number of elements, or none
 
+pub fn Step.takes<T: Key>(self, kind: T) -> Bool {
+  if self is :one_of(types) { types.has(kind) } else { true }
+}
+
 pub type Pattern { pub readonly steps: List<Step<Text>> }
   claim @steps.size > 0 and @steps[0] is not :gap and @steps[@steps.size - 1] is not :gap
   claim every i in 1..@steps.size { @steps[i - 1] is not :gap or @steps[i] is not :gap }
@@ -18,6 +22,11 @@ pub table Problem | message: Str {
   gap_last        | "a pattern can't end with ..."
   gap_twice       | "a pattern can't have ... twice in a row"
 }
+
+// What to look for, and which end of each matching route to list.
+pub data Search { pattern: Pattern, avoided: List<Text>, listed: End }
+
+pub type End = first | last
 
 pub fn parse(words: [Text]) -> Pattern {
   steps = words.map(word => parse_step(word))
