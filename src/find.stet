@@ -22,6 +22,17 @@ pub fn names(edit store: Store, search: Search) -> List<Text> {
   graph.sorted_names(edit tables, found)
 }
 
+// Returns each type in the search that no element has, once.
+pub fn unknown_types(edit store: Store, search: Search) -> List<Text> {
+  var named = Set<Text>()
+  for step in search.pattern.steps {
+    if step is :one_of(types) { named.add_all(types) }
+  }
+
+  named.extend(search.avoided)
+  named.keys().filter(name => groups.find(edit store.tables, :of_type(name)) is none)
+}
+
 fn look_up_steps(edit tables: Tables, steps: [Step<Text>]) -> List<Step<Group>> {
   var found = List<Step<Group>>()
   for step in steps {

@@ -1,7 +1,7 @@
 import random
 import system { FakeDisk }
 import ./helpers { after_random_batches, commit }
-import ./model { random_kind, random_search }
+import ./model { kinds, random_kind, random_search }
 import ./query
 
 with Fs, Disk, FileInfo, FileControl = FakeDisk.new()
@@ -32,6 +32,14 @@ test "plain types find what a query does" (seed: u64) {
       path = List.filled_by(1 + rng.below(store.depth + 4), _ => random_kind(edit rng))
       expect names(edit store, plain(path)) == query.run(edit store, path)
     }
+  })
+}
+
+test "a type is unknown exactly when the edits have left no element with it" (seed: u64) {
+  after_random_batches(seed, 12, (edit store, model) => {
+    search = Search { ..plain([kinds[0], "...", "{kinds[1]}|{kinds[0]}"]), avoided: kinds }
+    expect unknown_types(edit store, search)
+      == kinds.filter(kind => not model.types.values().has(kind))
   })
 }
 

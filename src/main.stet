@@ -4,7 +4,9 @@ import io
 import system
 import ./damage { Damaged }
 import ./edit_lines
+import ./find
 import ./page_file { Committed }
+import ./pattern { Search }
 import ./query
 import ./signature { Level }
 import ./store { Edit, OpenError }
@@ -16,12 +18,19 @@ type Command =
   | create(store: cli.File, CreateOptions)  // make an empty store in a folder
   // apply the edits in a file or standard input, all or none
   | edit(store: cli.File, file: cli.File?)
-  | query(store: cli.File, types: Types)    // list the elements at the end of a path of types
+  | query(store: cli.File, types: Types)  // list the elements at the end of a path of types
+  // list the ends of the routes that match a pattern, whose steps are TYPE, TYPE|TYPE, * or ...
+  | find(store: cli.File, steps: List<Text>, FindOptions)
   | groups(store: cli.File, GroupsOptions)  // list each group's type and members
   | check(store: cli.File)                  // verify the whole store, and count what it holds
 
 data CreateOptions {
   depth: Level = 3,  // how many links up the grouping looks
+}
+
+data FindOptions {
+  avoid: List<Text>,  // rule out routes that have an element of this type
+  starts: Bool,       // list the routes' first elements instead
 }
 
 data GroupsOptions {
@@ -32,6 +41,7 @@ type Types = List<Text> where it.size > 0
 
 Command is cli.Cli
 CreateOptions is cli.Cli { depth as "--depth LINKS" }
+FindOptions is cli.Cli { avoid as "--avoid TYPE" }
 GroupsOptions is cli.Cli { level as "--level LINKS" }
 
 // A request that's wrong, and has changed nothing.
@@ -65,6 +75,7 @@ fn main() -> u8 {
     return match failure {
       Refused(refused) => report(1, refused.message)
       OpenError(reason) => report(1, reason.message)
+      pattern.Problem(problem) => report(2, problem.message)
       io.Error(error) => report(3, "{error}")
       Damaged(damage) => report(4, "the store is damaged: {damage.problem}")
     }
@@ -74,7 +85,7 @@ fn main() -> u8 {
 }
 
 fn run(command: Command) {
-  claim if command is :query(_, _) | :groups(_, _) | :check(_) {
+  claim if command is :query(_, _) | :find(_, _, _) | :groups(_, _) | :check(_) {
     page_file.PageFile.commit never called
   }
 
@@ -82,6 +93,7 @@ fn run(command: Command) {
     :create(folder, options) => warn_unless_copied(store.create(folder.path(), options.depth))
     :edit(folder, file) => edit_store(folder.path(), file?.path())
     :query(folder, types) => print_lines(matches(folder.path(), types))
+    :find(folder, steps, options) => print_found(folder.path(), steps, options)
     :groups(folder, options) => print_lines(group_lines(folder.path(), options.level))
     :check(folder) => print_lines(census_lines(folder.path()))
   }
@@ -128,6 +140,25 @@ fn read_edits(file: Path?) -> List<(Int, Edit)> {
 fn matches(folder: Path, types: Types) -> List<Text> {
   var opened = store.open_to_read(folder)
   query.run(edit opened, types)
+}
+
+fn print_found(folder: Path, steps: [Text], options: FindOptions) {
+  claim before page_file.open(_, _) { pattern.parse returned _ }
+
+  search = Search {
+    pattern: pattern.parse(steps),
+    avoided: options.avoid,
+    listed: if options.starts { :first } else { :last },
+  }
+
+  (unknown, names) = run_search(folder, search)
+  for kind in unknown { _ = report(0, "warning: no element has the type \"{kind}\"") }
+  print_lines(names)
+}
+
+fn run_search(folder: Path, search: Search) -> (List<Text>, List<Text>) {
+  var opened = store.open_to_read(folder)
+  (find.unknown_types(edit opened, search), find.names(edit opened, search))
 }
 
 fn group_lines(folder: Path, chosen: Level?) -> List<Text> {

@@ -35,6 +35,7 @@ fn failure(exit_code: Int, message: Str) -> CommandResult {
 }
 
 const dialog_query = "query db dialog form 'unlabeled button'"
+const page_search = "find db --starts page ... dialog ... 'unlabeled button'"
 
 test "a query follows the edits" with scenarios {
   with_site(() => {
@@ -44,6 +45,109 @@ test "a query follows the edits" with scenarios {
     expect run_command("edit db", input: "put close button") == CommandResult {}
     expect run_command("query db page dialog form button") == CommandResult { stdout: "close\n" }
     expect run_command("query db form dialog") == CommandResult {}
+  })
+}
+
+const wrapped_site = """
+  put /shop page
+  put /home page
+  put /help page
+  put promo dialog
+  put login dialog
+  put off hidden
+  put wrap div
+  put row div
+  put signin form
+  put search form
+  put close unlabeled button
+  put go unlabeled button
+  put email unlabeled input
+  put star *
+  link /shop promo
+  link /shop search
+  link /home login
+  link /home search
+  link /help off
+  link off login
+  link promo signin
+  link login wrap
+  link wrap signin
+  link signin row
+  link signin email
+  link row close
+  link row wrap
+  link search go
+  link search star
+  """
+
+// Runs a test's commands beside a store that holds the site with wrappers, at each of some depths.
+fn with_wrapped_site(scene: fn()) {
+  depth = each(0, 1, 3)
+  scenarios.run(main, autostart: false, () => {
+    expect run_command("create db --depth {depth}") == CommandResult {}
+    expect run_command("edit db", input: wrapped_site) == CommandResult {}
+    scene()
+  })
+}
+
+fn warnings(types: [Text]) -> Text {
+  types.map(kind => "surroundings: warning: no element has the type \"{kind}\"\n").join("")
+}
+
+test "find looks through wrappers" with scenarios {
+  with_wrapped_site(() => {
+    expect run_command("find db dialog ... form ... 'unlabeled button|unlabeled input|buton'")
+      == CommandResult { stdout: "close\nemail\n", stderr: warnings(["buton"]) }
+    expect run_command("find db form ... dialog") == CommandResult {}
+  })
+}
+
+test "find lists the pages that reach a match without an avoided type" with scenarios {
+  with_wrapped_site(() => {
+    steps = "page ... dialog ... 'unlabeled button'"
+    expect run_command("find db --starts {steps}")
+      == CommandResult { stdout: "/help\n/home\n/shop\n" }
+    expect run_command("find db --avoid hidden --starts {steps}")
+      == CommandResult { stdout: "/home\n/shop\n" }
+    expect run_command("find db --avoid hidden {steps}") == CommandResult { stdout: "close\n" }
+    for kind in ["page", "div", "'unlabeled button'"] {
+      expect run_command("find db --avoid {kind} --avoid hidden {steps}") == CommandResult {}
+    }
+  })
+}
+
+test "a star is only special as a whole step of find" with scenarios {
+  with_wrapped_site(() => {
+    expect run_command("find db form '*'") == CommandResult { stdout: "email\ngo\nrow\nstar\n" }
+    for command in [`find db form '\*'`, "find db form '*|page'", "query db form '*'"] {
+      expect run_command(command) == CommandResult { stdout: "star\n" }
+    }
+
+    expect run_command("find db --avoid '*' form '*'")
+      == CommandResult { stdout: "email\ngo\nrow\n" }
+  })
+}
+
+test "find names each unknown type once, even if nothing can match" with scenarios {
+  with_wrapped_site(() => {
+    expect run_command(`find db --avoid x --avoid 'div|\*' --avoid '' --avoid=-v x 'y|x' ... '\-z'`)
+      == CommandResult { stderr: warnings(["x", "y", "-z", `div|\*`, "", "-v"]) }
+    expect run_command("edit db", input: "remove off") == CommandResult {}
+    expect run_command("find db --avoid hidden dialog")
+      == CommandResult { stdout: "login\npromo\n", stderr: warnings(["hidden"]) }
+  })
+}
+
+test "a wrong pattern is refused before the store is opened" with scenarios {
+  scenarios.run(main, autostart: false, () => {
+    expect run_command("find db") == failure(2, "a pattern needs at least one step")
+    expect run_command("find db form ''") == failure(2, "a step has an empty type")
+    expect run_command(`find db 'form\'`) == failure(2, "a step ends in a lone backslash")
+    expect run_command("find db ... form") == failure(2, "a pattern can't begin with ...")
+    expect run_command("find db dialog ...") == failure(2, "a pattern can't end with ...")
+    expect run_command("find db a ... ... b")
+      == failure(2, "a pattern can't have ... twice in a row")
+    expect run_command("find db form") == failure(1, "there's no store in that folder")
   })
 }
 
@@ -136,6 +240,7 @@ test "each kind of failure has its exit code" with scenarios {
 
     scenarios.write_file("db/pages", "not a store")
     expect run_command("query db form") == failure(4, "the store is damaged: page 0 is missing")
+    expect run_command("find db form") == failure(4, "the store is damaged: page 0 is missing")
   })
 }
 
@@ -189,6 +294,7 @@ table Concurrent | arguments: Str | input: Str {
   link           | "edit db"      | "link login search-form\nlink login login-form"
   remove         | "edit db"      | "remove login"
   query          | dialog_query   | ""
+  find           | page_search    | ""
   create         | "create new"   | ""
 }
 
@@ -235,7 +341,7 @@ fn outcome_with_spare(scene: fn() -> CommandResult) -> List<CommandResult> {
 
 test "a command acts on just one store, whenever another takes its place" with scenarios {
   set_time_limit(120s)
-  command = each("edit db late.txt", "query db form")
+  command = each("edit db late.txt", "query db form", "find db --avoid menu form")
   with_site(() => {
     scenarios.write_file("late.txt", "put late form")
     on_first = outcome_with_spare(() => {
@@ -284,6 +390,7 @@ test "a damaged page is reported, or makes no difference to the answer" (positio
 
     expect run_command("check db").exit_code == 4
     expect_right_or_reported(dialog_query, CommandResult { stdout: "close\n" })
+    expect_right_or_reported(page_search, CommandResult { stdout: "home\n" })
   })
 }
 
@@ -339,7 +446,7 @@ test "an older copy of any page is reported, or makes no difference to the answe
     older = read_pages()
     expect run_command("edit db", input: buttons(1500, "button")) == CommandResult {}
     newer = read_pages()
-    reads = ["query db button", "query db 'unlabeled button'"]
+    reads = ["query db button", "query db 'unlabeled button'", "find db --avoid button '*'"]
     answers = reads.map(command => run_command(command))
     expect answers.all(answer => answer.stdout.lines().size == 1500)
 
@@ -401,6 +508,7 @@ test "a store that an earlier build saved can be read and edited" with scenarios
     fresh = state_commands.map(command => run_command(command))
     scenarios.write_file("db/pages", pages)
     expect state_commands.map(command => run_command(command)) == fresh
+    expect run_command(page_search) == CommandResult { stdout: "home\n" }
 
     expect run_command("edit db", input: Change.rejoin.edits) == CommandResult {}
     expect run_command(dialog_query) == CommandResult { stdout: "close\ngo\n" }
