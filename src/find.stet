@@ -5,7 +5,7 @@ import ./graph
 import ./groups
 import ./pattern { Search, Step }
 import ./signature { Group }
-import ./site
+import ./site { Typed }
 import ./store { Store }
 import ./tables { Tables }
 import ./waves
@@ -13,13 +13,38 @@ import ./waves
 // Returns the names of the listed elements, sorted.
 pub fn names(edit store: Store, search: Search) -> List<Text> {
   edit tables = store.tables
-  var steps = look_up_steps(edit tables, search.pattern.steps)
-  if search.listed is :first { steps.reverse() }
-
+  steps = steps_in_order(edit tables, search)
   allowed = site.elements_without(edit tables, look_up(edit tables, search.avoided))
   loaded = site.load(edit tables, allowed, search.listed)
   found = waves.ends(loaded, steps).map(node => loaded.nodes[node].element)
   graph.sorted_names(edit tables, found)
+}
+
+// All the routes written out can be far larger than the site, so each is built when it's asked for.
+pub type Routed {
+  pub readonly names: List<Text>,  // of all the elements that aren't avoided, sorted
+  routes: waves.Routes,
+}
+
+// Finds the route to show for each listed element.
+pub fn routes(edit store: Store, search: Search) -> Routed {
+  edit tables = store.tables
+  steps = steps_in_order(edit tables, search)
+
+  // The nodes are put in the order of their names, which settles ties between routes.
+  var named = List<(Text, Typed)>()
+  for typed in site.elements_without(edit tables, look_up(edit tables, search.avoided)) {
+    named.push((graph.name(edit tables, typed.element), typed))
+  }
+
+  named.sort_by(pair => pair.0[..])
+  loaded = site.load(edit tables, named.map(pair => pair.1), search.listed)
+  Routed { names: named.map(pair => pair.0), routes: waves.routes(loaded, steps, search.listed) }
+}
+
+// Returns the route for the name at this position, from first to last, if that name is listed.
+pub fn Routed.route(self, at: Size) -> List<Str>? {
+  (try @routes.at(at)).map(node => @names[node][..])
 }
 
 // Returns each type in the search that no element has, once.
@@ -33,9 +58,10 @@ pub fn unknown_types(edit store: Store, search: Search) -> List<Text> {
   named.keys().filter(name => groups.find(edit store.tables, :of_type(name)) is none)
 }
 
-fn look_up_steps(edit tables: Tables, steps: [Step<Text>]) -> List<Step<Group>> {
+// Returns the steps in the order that the search takes them.
+fn steps_in_order(edit tables: Tables, search: Search) -> List<Step<Group>> {
   var found = List<Step<Group>>()
-  for step in steps {
+  for step in search.pattern.steps {
     found.push(match step {
       :one_of(types) => :one_of(look_up(edit tables, types.keys()))
       :any_type => :any_type
@@ -43,6 +69,7 @@ fn look_up_steps(edit tables: Tables, steps: [Step<Text>]) -> List<Step<Group>> 
     })
   }
 
+  if search.listed is :first { found.reverse() }
   found
 }
 

@@ -31,6 +31,7 @@ data CreateOptions {
 data FindOptions {
   avoid: List<Text>,  // rule out routes that have an element of this type
   starts: Bool,       // list the routes' first elements instead
+  routes: Bool,       // follow each name with a shortest route
 }
 
 data GroupsOptions {
@@ -151,14 +152,29 @@ fn print_found(folder: Path, steps: [Text], options: FindOptions) {
     listed: if options.starts { :first } else { :last },
   }
 
-  (unknown, names) = run_search(folder, search)
+  (unknown, found) = run_search(folder, search, options.routes)
   for kind in unknown { _ = report(0, "warning: no element has the type \"{kind}\"") }
-  print_lines(names)
+  match found {
+    :names(names) => print_lines(names)
+    :routes(routed) => print_routes(routed)
+  }
 }
 
-fn run_search(folder: Path, search: Search) -> (List<Text>, List<Text>) {
+type Found = names(List<Text>) | routes(find.Routed)
+
+fn run_search(folder: Path, search: Search, wants_routes: Bool) -> (List<Text>, Found) {
   var opened = store.open_to_read(folder)
-  (find.unknown_types(edit opened, search), find.names(edit opened, search))
+  unknown = find.unknown_types(edit opened, search)
+  if wants_routes { return (unknown, :routes(find.routes(edit opened, search))) }
+  (unknown, :names(find.names(edit opened, search)))
+}
+
+fn print_routes(routed: find.Routed) {
+  io.with_stdout(
+    print => for at, name in routed.names {
+      if routed.route(at) is some(route) { print("{name}\t{route.join(" ")}\n") }
+    }
+  )
 }
 
 fn group_lines(folder: Path, chosen: Level?) -> List<Text> {

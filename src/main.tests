@@ -116,6 +116,26 @@ test "find lists the pages that reach a match without an avoided type" with scen
   })
 }
 
+test "find shows a shortest route for each match" with scenarios {
+  with_wrapped_site(() => {
+    expect run_command(`find db --routes page ... form ... 'unlabeled button|\*'`)
+      == CommandResult {
+        stdout: "close\t/shop promo signin row close\ngo\t/home search go\nstar\t/home search star\n",
+      }
+
+    expect run_command("find db --starts --routes page '*' ... 'unlabeled input'")
+      == CommandResult {
+        stdout: "/help\t/help off login wrap signin email\n/home\t/home login wrap signin email\n"
+          + "/shop\t/shop promo signin email\n",
+      }
+
+    expect run_command("find db --routes form ... form")
+      == CommandResult { stdout: "signin\tsignin row wrap signin\n" }
+    expect run_command("find db --routes 'hidden|typo'")
+      == CommandResult { stdout: "off\toff\n", stderr: warnings(["typo"]) }
+  })
+}
+
 test "a star is only special as a whole step of find" with scenarios {
   with_wrapped_site(() => {
     expect run_command("find db form '*'") == CommandResult { stdout: "email\ngo\nrow\nstar\n" }
