@@ -1,10 +1,12 @@
 // Finds the ends of the routes that match a pattern, such as dialog ... form ... button.
 //
-// A search runs towards the end that it lists, so for first elements it runs from child to parent.
-import ./graph
+// The groups answer a short pattern with no gap. Any other is followed through the whole graph.
+// That search runs towards the end that it lists, so for first elements it runs from child to
+// parent.
+import ./graph { Element }
 import ./groups
 import ./pattern { Search, Step }
-import ./signature { Group }
+import ./signature { Group, Level }
 import ./site { Typed }
 import ./store { Store }
 import ./tables { Tables }
@@ -12,12 +14,43 @@ import ./waves
 
 // Returns the names of the listed elements, sorted.
 pub fn names(edit store: Store, search: Search) -> List<Text> {
-  edit tables = store.tables
+  found = if is_within(search, store.depth) {
+    from_groups(edit store.tables, search)
+  } else {
+    from_graph(edit store.tables, search)
+  }
+
+  graph.sorted_names(edit store.tables, found)
+}
+
+fn is_within(search: Search, depth: Level) -> Bool {
+  steps = search.pattern.steps
+  search.avoided.is_empty()
+    and search.listed is :last
+    and steps.size <= Int(depth) + 1
+    and steps.all(step => step is not :gap)
+}
+
+// Follows the steps through the summary, a level for each link, as a query does.
+fn from_groups(edit tables: Tables, search: Search) -> List<Element> {
+  steps = steps_in_order(edit tables, search)
+  var reached = if steps[0] is :one_of(types) { types.keys() } else { groups.types(edit tables) }
+  for step in steps[1..] {
+    var below = Set<Group>()
+    for parent in reached { below.extend(groups.taken_below(edit tables, parent, step)) }
+    reached = below.keys()
+  }
+
+  var found = List<Element>()
+  for group in reached { found.append(groups.members(edit tables, group)) }
+  found
+}
+
+fn from_graph(edit tables: Tables, search: Search) -> List<Element> {
   steps = steps_in_order(edit tables, search)
   allowed = site.elements_without(edit tables, look_up(edit tables, search.avoided))
   loaded = site.load(edit tables, allowed, search.listed)
-  found = waves.ends(loaded, steps).map(node => loaded.nodes[node].element)
-  graph.sorted_names(edit tables, found)
+  waves.ends(loaded, steps).map(node => loaded.nodes[node].element)
 }
 
 // All the routes written out can be far larger than the site, so each is built when it's asked for.

@@ -121,3 +121,15 @@ test "routes on a dense site are the model's" (seed: u64) {
     expect shown(edit opened, search) == model.routes(search)
   }
 }
+
+test "a pattern within the depth is answered without the graph's links" {
+  create_routes(["a1 b1 c1", "d1 b2 c2", "e1"])
+  var opened = store.open_to_read("store")
+  for link in graph.links(edit opened.tables) {
+    _ = graph.unlink(edit opened.tables, link.parent, link.child)
+  }
+
+  expect names(edit opened, plain(["a|e", "*"])) == ["b1"]
+  expect names(edit opened, plain(["*", "b|c"])) == ["b1", "b2", "c1", "c2"]
+  expect names(edit opened, plain(["a", "b", "c"])).is_empty()
+}

@@ -8,6 +8,7 @@ import ./damage { damaged }
 import ./dictionary { Dictionary }
 import ./graph { Element }
 import ./numbers { Number }
+import ./pattern { Step }
 import ./rows { Row, Rows, size_is_zero_when_empty }
 import ./signature { Group, Level, Signature }
 import ./tables { Tables }
@@ -98,6 +99,16 @@ pub fn below(edit tables: Tables, parent: Group, child_type: Group) -> List<Grou
   }
 
   tables.list(:group_links, [parent.id, child_type.id]).map(id => Group { id })
+}
+
+// Returns the groups of the next level that `parent` links to, if the step takes their type.
+pub fn taken_below(edit tables: Tables, parent: Group, step: Step<Group>) -> List<Group> {
+  var found = List<Group>()
+  for (kind, id) in tables.pairs(:group_links, [parent.id]) {
+    if step.takes(Group { id: kind }) { found.push(Group { id }) }
+  }
+
+  found
 }
 
 // Returns none for an element that was added in this batch, until it's placed at this level.
