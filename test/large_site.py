@@ -21,6 +21,12 @@ PATHS = [
     ["page", "section", "dialog", "form", "unlabeled button"],
     ["list", "list", "menu", "form", "section", "dialog", "link"],
 ]
+# Each has a pattern and an avoided type.
+SEARCHES = [
+    (["*", "dialog|menu", "*", "input"], None),
+    (["dialog", "...", "form", "...", "unlabeled button"], None),
+    (["page", "...", "dialog", "*", "...", "input|link"], "list"),
+]
 
 rng = random.Random(1)
 types = {}
@@ -81,6 +87,34 @@ def walk(path):
     return sorted(reached)
 
 
+def best_routes(steps, avoided):
+    """Returns the best matching route to each element, extending whole routes step by step."""
+
+    def extended(routes, step):
+        for route in routes:
+            for name in children[route[-1]] if route else types:
+                if types[name] != avoided and (step == "*" or types[name] in step.split("|")):
+                    yield route + [name]
+
+    def improve(best, routes):
+        better = {}
+        for route in routes:
+            known = best.get(route[-1])
+            if known is None or (len(route), route) < (len(known), known):
+                best[route[-1]] = better[route[-1]] = route
+        return better
+
+    best = {None: []}
+    for step in steps:
+        if step == "...":
+            better = dict(best)
+            while better:
+                better = improve(best, extended(better.values(), "*"))
+        else:
+            best = improve({}, extended(best.values(), step))
+    return sorted(best.items())
+
+
 def partition():
     group = types
     for _ in range(DEPTH):
@@ -111,6 +145,11 @@ def run(*arguments, edits=()):
 def compare():
     for path in PATHS:
         assert run("query", "db", *path) == walk(path), path
+    for steps, avoided in SEARCHES:
+        search = ["--avoid", avoided, *steps] if avoided else steps
+        routes = best_routes(steps, avoided)
+        assert run("find", "db", *search) == [name for name, _ in routes], steps
+        assert run("find", "db", "--routes", *search) == [f"{n}\t{' '.join(r)}" for n, r in routes]
     assert run("groups", "db") == partition()
     print(*run("check", "db"), sep=", ")
 
