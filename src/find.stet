@@ -3,54 +3,157 @@
 // The groups answer a short pattern with no gap. Any other is followed through the whole graph.
 // That search runs towards the end that it lists, so for first elements it runs from child to
 // parent.
+part proofs/find
+
 import ./graph { Element }
 import ./groups
 import ./pattern { Search, Step }
+import ./query { is_ready }
+import ./rows { Rows }
+import ./rules { Part, Route, is_allowed, is_exact, is_listed, is_listed_by, is_settled }
 import ./signature { Group, Level }
-import ./site { Typed }
+import ./site { Node, Site, Typed }
 import ./store { Store }
 import ./tables { Tables }
-import ./waves
+import ./waves { Place, Walk, is_reachable, is_walk }
 
 // Returns the names of the listed elements, sorted.
 pub fn names(edit store: Store, search: Search) -> List<Text> {
-  found = if is_within(search, store.depth) {
-    from_groups(edit store.tables, search)
+  // It lists each element that a walk of the full graph would, once, and no others.
+  claim if succeeds and is_ready(store.tables, store.depth) {
+    graph.are_in_order(result) and every name: Text {
+      result.has(name) == any element: Element {
+        store.tables.rows.name(element) == name.bytes
+          and is_listed(store.tables.rows, search, element)
+      }
+    }
+  }
+
+  // With no gap and no option, a pattern that's within the depth reads none of the graph's links.
+  claim if is_plain(search) and search.pattern.steps.size <= old store.depth + 1 {
+    graph.links never called
+  }
+
+  claim graph.parents never called and graph.children never called
+
+  found = if search.avoided.is_empty()
+      and search.listed is :last
+      and search.pattern.steps.size <= Int(store.depth) + 1
+      and search.pattern.steps.all(step => step is not :gap) {
+    from_groups(edit store.tables, store.depth, search)
   } else {
-    from_graph(edit store.tables, search)
+    from_graph(edit store.tables, store.depth, search)
   }
 
   graph.sorted_names(edit store.tables, found)
 }
 
-fn is_within(search: Search, depth: Level) -> Bool {
-  steps = search.pattern.steps
+spec fn is_plain(search: Search) -> Bool {
   search.avoided.is_empty()
     and search.listed is :last
-    and steps.size <= Int(depth) + 1
-    and steps.all(step => step is not :gap)
+    and every step in search.pattern.steps { step is not :gap }
 }
 
 // Follows the steps through the summary, a level for each link, as a query does.
-fn from_groups(edit tables: Tables, search: Search) -> List<Element> {
-  steps = steps_in_order(edit tables, search)
-  var reached = if steps[0] is :one_of(types) { types.keys() } else { groups.types(edit tables) }
-  for step in steps[1..] {
-    var below = Set<Group>()
-    for parent in reached { below.extend(groups.taken_below(edit tables, parent, step)) }
-    reached = below.keys()
+fn from_groups(edit tables: Tables, depth: Level, search: Search) -> List<Element> {
+  proved require is_plain(search) and search.pattern.steps.size <= depth + 1
+  claim if succeeds and is_ready(tables, depth) {
+    every element: Element {
+      result.has(element) == is_listed(tables.rows, search, element)
+    }
   }
 
-  var found = List<Element>()
-  for group in reached { found.append(groups.members(edit tables, group)) }
+  steps = steps_in_order(edit tables, search)
+  spec did_agree = tables.reads_agree
+  var reached = if steps[0] is :one_of(types) { types.keys() } else { groups.types(edit tables) }
+  proof if is_ready(tables, depth) { first_ends(tables.rows, depth, search, steps, reached) }
+  for level in 1..steps.size {
+    invariant if tables.reads_agree { did_agree }
+    invariant if is_ready(tables, depth) { are_ends(tables.rows, search, level - 1, reached) }
+
+    spec above = reached
+    reached = groups_below(edit tables, reached, steps[level])
+    proof if is_ready(tables, depth) {
+      one_more_link(tables.rows, depth, search, steps, level, above, reached)
+    }
+  }
+
+  proof if is_ready(tables, depth) { plain_routes_list_the_ends(tables.rows, search) }
+  found = members(edit tables, reached)
+  prove if is_ready(tables, depth) {
+    every element: Element {
+      if leads_to(tables.rows, search, steps.size - 1, element) {
+        tables.rows.summary.group_of(u16(steps.size - 1), element) is some(end)
+          and reached.has(end)
+          and tables.rows.summary.is_member(end, element)
+      }
+    }
+  }
+
   found
 }
 
-fn from_graph(edit tables: Tables, search: Search) -> List<Element> {
+// Returns the groups that any of these groups links to, if the step takes their type.
+fn groups_below(edit tables: Tables, parents: [Group], step: Step<Group>) -> List<Group> {
+  claim if succeeds and tables.reads_agree { old tables.reads_agree }
+  claim if succeeds and tables.reads_agree and groups.is_sound(tables.rows) {
+    are_below(tables.rows, parents, step, result)
+  }
+
+  var found = List<Group>()
+  for at, parent in parents {
+    invariant if tables.reads_agree and groups.is_sound(tables.rows) {
+      are_below(tables.rows, parents[..at], step, found)
+    }
+
+    found.append(groups.taken_below(edit tables, parent, step))
+  }
+
+  found.sort()
+  found.dedup()
+  found
+}
+
+fn members(edit tables: Tables, ends: [Group]) -> List<Element> {
+  claim if succeeds and tables.reads_agree { old tables.reads_agree }
+  claim if succeeds and tables.reads_agree and groups.is_sound(tables.rows) {
+    every element: Element {
+      result.has(element) == any end in ends { tables.rows.summary.is_member(end, element) }
+    }
+  }
+
+  var found = List<Element>()
+  for at, group in ends {
+    invariant if tables.reads_agree and groups.is_sound(tables.rows) {
+      every element: Element {
+        found.has(element) == any end in ends[..at] { tables.rows.summary.is_member(end, element) }
+      }
+    }
+
+    found.append(groups.members(edit tables, group))
+  }
+
+  found
+}
+
+fn from_graph(edit tables: Tables, depth: Level, search: Search) -> List<Element> {
+  claim if succeeds and is_ready(tables, depth) {
+    every element: Element {
+      result.has(element) == is_listed(tables.rows, search, element)
+    }
+  }
+
   steps = steps_in_order(edit tables, search)
-  allowed = site.elements_without(edit tables, look_up(edit tables, search.avoided))
+  avoided = look_up(edit tables, search.avoided)
+  allowed = site.elements_without(edit tables, avoided)
   loaded = site.load(edit tables, allowed, search.listed)
-  waves.ends(loaded, steps).map(node => loaded.nodes[node].element)
+  ends = waves.ends(loaded, steps)
+  proof if is_ready(tables, depth) {
+    site_is_faithful(tables.rows, depth, search, loaded, steps, avoided)
+    ends_are_listed(tables.rows, search, loaded, steps, ends)
+  }
+
+  ends.map(node => loaded.nodes[node].element)
 }
 
 // All the routes written out can be far larger than the site, so each is built when it's asked for.
@@ -93,8 +196,19 @@ pub fn unknown_types(edit store: Store, search: Search) -> List<Text> {
 
 // Returns the steps in the order that the search takes them.
 fn steps_in_order(edit tables: Tables, search: Search) -> List<Step<Group>> {
+  claim if succeeds { result.size == search.pattern.steps.size }
+  claim if succeeds and tables.reads_agree { old tables.reads_agree }
+  claim if succeeds and tables.reads_agree and groups.is_sound(tables.rows) {
+    are_steps_of(tables.rows, search, result)
+  }
+
   var found = List<Step<Group>>()
-  for step in search.pattern.steps {
+  for at, step in search.pattern.steps {
+    invariant found.size == at and if tables.reads_agree { old tables.reads_agree }
+    invariant if tables.reads_agree and groups.is_sound(tables.rows) {
+      every i in 0..at { is_same_step(tables.rows, search.pattern.steps[i], found[i]) }
+    }
+
     found.push(match step {
       :one_of(types) => :one_of(look_up(edit tables, types.keys()))
       :any_type => :any_type
@@ -108,8 +222,17 @@ fn steps_in_order(edit tables: Tables, search: Search) -> List<Step<Group>> {
 
 // Returns the groups of these types, and leaves out those that no element has.
 fn look_up(edit tables: Tables, types: [Text]) -> Set<Group> {
+  claim if succeeds and tables.reads_agree { old tables.reads_agree }
+  claim if succeeds and tables.reads_agree and groups.is_sound(tables.rows) {
+    are_groups_of(tables.rows, types, result)
+  }
+
   var found = Set<Group>()
-  for name in types {
+  for at, name in types {
+    invariant if tables.reads_agree and groups.is_sound(tables.rows) {
+      are_groups_of(tables.rows, types[..at], found)
+    }
+
     if groups.find(edit tables, :of_type(name)) is some(group) { found.add(group) }
   }
 

@@ -233,6 +233,13 @@ pub data Link { parent: Element, child: Element }
 
 // Reads every link in one pass, which is far quicker than asking for each element's.
 pub fn links(edit tables: Tables) -> List<Link> {
+  claim if succeeds and tables.reads_agree { old tables.reads_agree }
+  claim if succeeds and tables.reads_agree {
+    every link: Link {
+      result.has(link) == tables.rows.has_link(link.parent, link.child)
+    }
+  }
+
   tables.pairs(:parents, [])
     .map(((child, parent)) => Link { parent: Element { id: parent }, child: Element { id: child } })
 }

@@ -63,6 +63,13 @@ pub fn all(edit tables: Tables) -> List<Group> {
 
 // Returns the groups of level 0. Their signatures are the ones whose first byte is 0.
 pub fn types(edit tables: Tables) -> List<Group> {
+  claim if succeeds and tables.reads_agree { old tables.reads_agree }
+  claim if succeeds and tables.reads_agree and is_sound(tables.rows) {
+    every group: Group {
+      result.has(group) == (tables.rows.summary.level_of(group) == 0)
+    }
+  }
+
   tables.ids_beginning_with(:group_signatures, 0).map(id => Group { id })
 }
 
@@ -103,9 +110,49 @@ pub fn below(edit tables: Tables, parent: Group, child_type: Group) -> List<Grou
 
 // Returns the groups of the next level that `parent` links to, if the step takes their type.
 pub fn taken_below(edit tables: Tables, parent: Group, step: Step<Group>) -> List<Group> {
+  claim if succeeds and tables.reads_agree { old tables.reads_agree }
+  claim if succeeds and tables.reads_agree and is_sound(tables.rows) {
+    every group: Group {
+      result.has(group)
+        == (tables.rows.summary.signatures.get(group) is some(:surrounded(around))
+          and step.takes(around.own_type)
+          and around.parents.has(parent))
+    }
+  }
+
+  links = tables.pairs(:group_links, [parent.id])
+  prove if tables.reads_agree and is_sound(tables.rows) {
+    every kind: Number {
+      every id: Number {
+        links.has((kind, id))
+          == (tables.rows.summary.signatures.get(Group { id }) is some(its)
+            and is_link_to(its, Row {
+              table: :group_links,
+              first: parent.id,
+              second: kind,
+              third: id,
+            }))
+      }
+    }
+  }
+
   var found = List<Group>()
-  for (kind, id) in tables.pairs(:group_links, [parent.id]) {
+  for at, (kind, id) in links {
+    invariant every group: Group {
+      found.has(group)
+        == any link in links[..at] { link.1 == group.id and step.takes(Group { id: link.0 }) }
+    }
+
     if step.takes(Group { id: kind }) { found.push(Group { id }) }
+  }
+
+  prove if tables.reads_agree and is_sound(tables.rows) {
+    every group: Group {
+      if tables.rows.summary.signatures.get(group) is some(:surrounded(around))
+          and around.parents.has(parent) {
+        links.has((around.own_type.id, group.id))
+      }
+    }
   }
 
   found

@@ -36,7 +36,7 @@ pub fn run(edit store: Store, path: [Text]) -> List<Text> {
 }
 
 // The store is as a commit left it, and its reads have agreed with that.
-spec fn is_ready(tables: Tables, depth: Level) -> Bool {
+pub spec fn is_ready(tables: Tables, depth: Level) -> Bool {
   tables.reads_agree and is_exact(tables.rows, depth)
 }
 

@@ -3,6 +3,7 @@ part proofs/rules
 
 import ./graph { Element }
 import ./groups
+import ./pattern { Search, Step }
 import ./rows { Row, Rows }
 import ./signature { Group, Level, Signature }
 
@@ -20,6 +21,48 @@ pub spec fn is_reached(rows: Rows, path: [Text], element: Element) -> Bool {
     and (path.size == 1 or any parent: Element {
       rows.has_link(parent, element) and is_reached(rows, path[..path.size - 1], parent)
     })
+}
+
+// A route's elements from first to last, each with the position of the step that takes it.
+pub spec data Route { parts: List<Part> }
+pub spec data Part { element: Element, step: Int }
+
+// The route is in the graph, has no avoided type, and is accounted for by the steps in order.
+pub spec fn matches(rows: Rows, search: Search, route: Route) -> Bool {
+  (steps, parts) = (search.pattern.steps, route.parts)
+  parts.size > 0
+    and parts[0].step == 0
+    and parts[parts.size - 1].step == steps.size - 1
+    and (every i in 0..parts.size { is_allowed(rows, search, parts[i]) })
+    and every i in 1..parts.size {
+      rows.has_link(parts[i - 1].element, parts[i].element)
+        and are_in_turn(steps, parts[i - 1].step, parts[i].step)
+    }
+}
+
+pub spec fn is_allowed(rows: Rows, search: Search, part: Part) -> Bool {
+  search.pattern.steps.get(part.step) is some(step)
+    and type_of(rows, part.element) is some(kind)
+    and not search.avoided.has(kind)
+    and if step is :one_of(types) { types.has(kind) }
+}
+
+// Only a gap may take a second element, or take none.
+pub spec fn are_in_turn(steps: [Step<Text>], step: Int, next: Int) -> Bool {
+  (step < next or (step == next and steps.get(step) is some(:gap)))
+    and every skipped in step + 1..next { steps.get(skipped) is some(:gap) }
+}
+
+// The search lists this element on account of this route.
+pub spec fn is_listed_by(rows: Rows, search: Search, element: Element, route: Route) -> Bool {
+  matches(rows, search, route) and match search.listed {
+    :first => route.parts[0].element == element
+    :last => route.parts[route.parts.size - 1].element == element
+  }
+}
+
+pub spec fn is_listed(rows: Rows, search: Search, element: Element) -> Bool {
+  any route: Route { is_listed_by(rows, search, element, route) }
 }
 
 // Two elements have the same type, and above level 0, each parent of either one is alike at the

@@ -2,16 +2,50 @@
 //
 // What a route may do next depends only on its last node, and the step that took it. So a step
 // takes each node at most once, however many routes lead there.
+part proofs/waves
+
 import bitset { BitSet }
 import ./pattern { End, Step }
 import ./signature { Group }
 import ./site { Node, Site }
 
-// A node, and the position of the step that took it.
+// A node, and the position of the step that takes it.
+pub data Place { node: Node, step: Size }
+
+pub spec fn is_open(site: Site, steps: [Step<Group>], place: Place) -> Bool {
+  place.step < steps.size
+    and place.node < site.nodes.size
+    and steps[place.step].takes(site.nodes[place.node].kind)
+}
+
+pub spec fn leads(site: Site, steps: [Step<Group>], from: Place, to: Place) -> Bool {
+  is_open(site, steps, from)
+    and is_open(site, steps, to)
+    and site.has_link(from.node, to.node)
+    and (to.step == from.step + 1
+      or (to.step == from.step and steps[from.step] is :gap)
+      or (to.step == from.step + 2 and steps[from.step + 1] is :gap))
+}
+
+// A route that matches the steps as far as the one that takes its end.
+pub spec data Walk { places: List<Place> }
+
+pub spec fn is_walk(site: Site, steps: [Step<Group>], walk: Walk, end: Place) -> Bool {
+  places = walk.places
+  places.size > 0
+    and places[0].step == 0
+    and is_open(site, steps, places[0])
+    and places[places.size - 1] == end
+    and every i in 1..places.size { leads(site, steps, places[i - 1], places[i]) }
+}
+
+pub spec fn is_reachable(site: Site, steps: [Step<Group>], end: Place) -> Bool {
+  any walk: Walk { is_walk(site, steps, walk, end) }
+}
+
 data Visit {
-  node: Node,
-  step: Size,
-  trail: Size? = none,  // the way there, which has the node too once its wave is recorded
+  place: Place,
+  trail: Size?,  // the way there, which has the place's node too once its wave is recorded
 }
 
 // A route's latest node, and the position of the rest of it. Routes that begin alike share trails.
@@ -23,27 +57,67 @@ type Flood {
 }
 
 fn Flood.new(site: Site, steps: [Step<Group>]) -> Flood {
+  claim result.is_first(site, steps, site.nodes.size)
+
   var flood = Flood { wave: [], taken: List.filled_by(steps.size, _ => BitSet.new()) }
-  for node in 0..site.nodes.size { flood.offer(site, steps, Visit { node, step: 0 }) }
+  for node in 0..site.nodes.size {
+    invariant flood.is_first(site, steps, node)
+
+    flood.offer(site, steps, Visit { place: Place { node, step: 0 }, trail: none })
+  }
+
   flood
 }
 
 fn Flood.advance(edit self, site: Site, steps: [Step<Group>]) {
-  for from in replace(edit @wave, []) {
-    for step in from.step..min(from.step + 3, steps.size) {
-      if can_follow(steps, from.step, step) {
-        for node in site.links[from.node] {
-          @offer(site, steps, Visit { node, step, trail: from.trail })
+  proved require every visit in @wave { is_open(site, steps, visit.place) }
+  claim @is_spread_from(site, steps, old self)
+  claim every from in old @wave { @has_all_after(site, steps, from.place) }
+
+  wave = replace(edit @wave, [])
+  for at, from in wave {
+    invariant @is_spread_from(site, steps, old self)
+    invariant every done in wave[..at] { @has_all_after(site, steps, done.place) }
+
+    @spread(site, steps, from)
+  }
+}
+
+fn Flood.spread(edit self, site: Site, steps: [Step<Group>], from: Visit) {
+  proved require is_open(site, steps, from.place)
+  claim @has_grown(site, steps, old self, from) and @has_all_after(site, steps, from.place)
+
+  links = site.links[from.place.node]
+  for step in from.place.step..min(from.place.step + 3, steps.size) {
+    invariant @has_grown(site, steps, old self, from)
+    invariant every to: Place {
+      if leads(site, steps, from.place, to) and to.step < step { @has(to) }
+    }
+
+    if not can_follow(steps, from.place.step, step) { continue }
+    for at, node in links {
+      invariant @has_grown(site, steps, old self, from)
+      invariant every to: Place {
+        if leads(site, steps, from.place, to)
+            and (to.step < step or (to.step == step and links[..at].has(to.node))) {
+          @has(to)
         }
       }
+
+      @offer(site, steps, Visit { place: Place { node, step }, trail: from.trail })
     }
   }
 }
 
 fn Flood.offer(edit self, site: Site, steps: [Step<Group>], visit: Visit) {
-  if steps[visit.step].takes(site.nodes[visit.node].kind) and @taken[visit.step].add(visit.node) {
-    @wave.push(visit)
+  spec is_new = is_open(site, steps, visit.place) and not old @has(visit.place)
+  claim @wave == if is_new { old @wave + [visit] } else { old @wave }
+  claim every place: Place {
+    @has(place) == ((old self).has(place) or (is_new and place == visit.place))
   }
+
+  Place { node, step } = visit.place
+  if steps[step].takes(site.nodes[node].kind) and @taken[step].add(node) { @wave.push(visit) }
 }
 
 // A gap may take another element, or be passed over.
@@ -56,9 +130,21 @@ fn can_follow(steps: [Step<Group>], step: Size, next: Size) -> Bool {
 // Returns the nodes at which a matching route ends.
 pub fn ends(site: Site, steps: [Step<Group>]) -> List<Node> {
   require steps.size > 0
+  claim every node: Node {
+    result.has(node) == is_reachable(site, steps, Place { node, step: steps.size - 1 })
+  }
 
   var flood = Flood.new(site, steps)
-  while not flood.wave.is_empty() { flood.advance(site, steps) }
+  proof first_is_orderly(site, steps, flood)
+  while not flood.wave.is_empty() {
+    invariant flood.is_orderly(site, steps)
+
+    spec before = flood
+    flood.advance(site, steps)
+    proof stays_orderly(site, steps, flood, before)
+  }
+
+  proof has_everything(site, steps, flood)
   flood.taken[steps.size - 1].list()
 }
 
@@ -77,7 +163,7 @@ pub fn routes(site: Site, steps: [Step<Group>], towards: End) -> Routes {
   while not flood.wave.is_empty() {
     record(edit flood.wave, edit trails, towards)
     for visit in flood.wave {
-      if visit.step == steps.size - 1 { best[visit.node] = visit.trail }
+      if visit.place.step == steps.size - 1 { best[visit.place.node] = visit.trail }
     }
 
     flood.advance(site, steps)
@@ -90,13 +176,13 @@ pub fn routes(site: Site, steps: [Step<Group>], towards: End) -> Routes {
 // trails are added in that order, so comparing two trails' positions compares their routes.
 fn record(edit wave: List<Visit>, edit trails: List<Trail>, towards: End) {
   wave.sort_by(visit => match towards {
-    :first => (visit.node, visit.trail else 0)
-    :last => (visit.trail else 0, visit.node)
+    :first => (visit.place.node, visit.trail else 0)
+    :last => (visit.trail else 0, visit.place.node)
   })
 
   for edit visit in wave {
     // Several steps may end the same route. They have to tie, so that what follows decides.
-    trail = Trail { node: visit.node, previous: visit.trail }
+    trail = Trail { node: visit.place.node, previous: visit.trail }
     if trails.last() != trail { trails.push(trail) }
     visit.trail = trails.size - 1
   }
