@@ -162,24 +162,120 @@ pub type Routed {
   routes: waves.Routes,
 }
 
+// The names along the route for the name at this position, or none of them if it isn't listed.
+pub spec fn Routed.shown(self, at: Size) -> [Text] {
+  way = @routes.way_to(at)
+  (if @routes.towards is :last { way } else { way.reversed() }).map(
+    node => @names.get(node) else ""
+  )
+}
+
+// It has the name of every listed element, with a shortest route, and no other name has a route.
+pub spec fn Routed.is_answer(self, rows: Rows, search: Search) -> Bool {
+  (every element: Element {
+    if is_listed(rows, search, element) {
+      any name in @names { rows.name(element) == name.bytes }
+    }
+  })
+    and every at in 0..@names.size {
+      any element: Element {
+        rows.name(element) == @names[at].bytes
+          and if @shown(at).is_empty() {
+            not is_listed(rows, search, element)
+          } else {
+            rules.is_shortest_route(rows, search, element, @shown(at))
+          }
+      }
+    }
+}
+
 // Finds the route to show for each listed element.
 pub fn routes(edit store: Store, search: Search) -> Routed {
-  edit tables = store.tables
-  steps = steps_in_order(edit tables, search)
+  claim if succeeds and is_ready(store.tables, store.depth) {
+    graph.are_in_order(result.names) and result.is_answer(store.tables.rows, search)
+  }
+
+  steps = steps_in_order(edit store.tables, search)
+  avoided = look_up(edit store.tables, search.avoided)
+  allowed = site.elements_without(edit store.tables, avoided)
 
   // The nodes are put in the order of their names, which settles ties between routes.
+  (nodes, names) = by_name(edit store.tables, allowed)
+  loaded = site.load(edit store.tables, nodes, search.listed)
+  routed = Routed { names, routes: waves.routes(loaded, steps, search.listed) }
+  proof if is_ready(store.tables, store.depth) {
+    site_is_faithful(store.tables.rows, store.depth, search, loaded, steps, avoided)
+    routes_are_the_answer(store.tables.rows, search, loaded, steps, routed)
+  }
+
+  routed
+}
+
+// Returns the elements sorted by their names, and those names.
+fn by_name(edit tables: Tables, elements: [Typed]) -> (List<Typed>, List<Text>) {
+  claim if succeeds and tables.reads_agree { old tables.reads_agree }
+  claim if succeeds
+      and tables.reads_agree
+      and graph.is_sound(tables.rows)
+      and elements.all_distinct(typed => typed.element) {
+    graph.are_in_order(result.1)
+      and are_named(tables.rows, result.0, result.1)
+      and result.0.all_distinct(typed => typed.element)
+      and every typed: Typed { result.0.has(typed) == elements.has(typed) }
+  }
+
   var named = List<(Text, Typed)>()
-  for typed in site.elements_without(edit tables, look_up(edit tables, search.avoided)) {
+  for at, typed in elements {
+    invariant named.size == at
+      and if tables.reads_agree {
+        old tables.reads_agree and every i in 0..at {
+          named[i].1 == elements[i] and tables.rows.name(elements[i].element) == named[i].0.bytes
+        }
+      }
+
     named.push((graph.name(edit tables, typed.element), typed))
   }
 
+  spec is_covered = tables.reads_agree
+    and graph.is_sound(tables.rows)
+    and elements.all_distinct(typed => typed.element)
+  prove if is_covered { named.all_distinct(pair => pair.0) }
+  prove if is_covered { named.all_distinct(pair => pair.1.element) }
+  prove if is_covered {
+    every pair in named { tables.rows.name(pair.1.element) == pair.0.bytes }
+  }
+
+  prove if is_covered {
+    every typed: Typed {
+      elements.has(typed) == any pair in named { pair.1 == typed }
+    }
+  }
+
   named.sort_by(pair => pair.0[..])
-  loaded = site.load(edit tables, named.map(pair => pair.1), search.listed)
-  Routed { names: named.map(pair => pair.0), routes: waves.routes(loaded, steps, search.listed) }
+  prove if is_covered { named.all_distinct(pair => pair.0) }
+  prove if is_covered { named.all_distinct(pair => pair.1.element) }
+  prove if is_covered {
+    every pair in named { tables.rows.name(pair.1.element) == pair.0.bytes }
+  }
+
+  prove if is_covered {
+    every typed: Typed {
+      elements.has(typed) == any pair in named { pair.1 == typed }
+    }
+  }
+
+  (named.map(pair => pair.1), named.map(pair => pair.0))
 }
 
 // Returns the route for the name at this position, from first to last, if that name is listed.
 pub fn Routed.route(self, at: Size) -> List<Str>? {
+  spec shown = @shown(at)
+  claim if result is some(route) {
+    0 < route.size == shown.size and every i in 0..route.size { route[i] == shown[i] }
+  } else {
+    shown.is_empty()
+  }
+
   (try @routes.at(at)).map(node => @names[node][..])
 }
 

@@ -65,6 +65,21 @@ pub spec fn is_listed(rows: Rows, search: Search, element: Element) -> Bool {
   any route: Route { is_listed_by(rows, search, element, route) }
 }
 
+// These are the names along a route that lists the element, and no such route has fewer elements.
+pub spec fn is_shortest_route(rows: Rows, search: Search, element: Element, names: [Text]) -> Bool {
+  (any route: Route {
+    is_listed_by(rows, search, element, route) and route.has_names(rows, names)
+  })
+    and every route: Route {
+      if is_listed_by(rows, search, element, route) { route.parts.size >= names.size }
+    }
+}
+
+pub spec fn Route.has_names(self, rows: Rows, names: [Text]) -> Bool {
+  @parts.size == names.size
+    and every i in 0..names.size { rows.name(@parts[i].element) == names[i].bytes }
+}
+
 // Two elements have the same type, and above level 0, each parent of either one is alike at the
 // level before with a parent of the other.
 pub spec fn are_alike(rows: Rows, level: Level, a: Element, b: Element) -> Bool {

@@ -30,6 +30,10 @@ pub spec fn leads(site: Site, steps: [Step<Group>], from: Place, to: Place) -> B
 // A route that matches the steps as far as the one that takes its end.
 pub spec data Walk { places: List<Place> }
 
+pub spec fn Walk.has_nodes(self, nodes: [Node]) -> Bool {
+  @places.size == nodes.size and every i in 0..nodes.size { @places[i].node == nodes[i] }
+}
+
 pub spec fn is_walk(site: Site, steps: [Step<Group>], walk: Walk, end: Place) -> Bool {
   places = walk.places
   places.size > 0
@@ -149,53 +153,129 @@ pub fn ends(site: Site, steps: [Step<Group>]) -> List<Node> {
 }
 
 pub type Routes {
-  towards: End,
+  pub readonly towards: End,
   trails: List<Trail>,
   best: List<Size?>,  // the trail of each node at which a matching route ends
+}
+  claim point_back(@trails)
+
+// The nodes of the route that was found to this one, in the order of the search, or no nodes.
+pub spec fn Routes.way_to(self, end: Node) -> [Node] { nodes_of(@trails, @best.get(end) else none) }
+
+// Some walk to the end has these nodes, and none has fewer.
+pub spec fn is_shortest(site: Site, steps: [Step<Group>], nodes: [Node], end: Place) -> Bool {
+  (any walk: Walk { is_walk(site, steps, walk, end) and walk.has_nodes(nodes) })
+    and every walk: Walk {
+      if is_walk(site, steps, walk, end) { walk.places.size >= nodes.size }
+    }
 }
 
 // Finds a shortest route to each end. Among those, it's the least by its nodes, first to last.
 pub fn routes(site: Site, steps: [Step<Group>], towards: End) -> Routes {
   require steps.size > 0
+  claim result.towards == towards and every node in 0..site.nodes.size {
+    (way, end) = (result.way_to(node), Place { node, step: steps.size - 1 })
+    if way.is_empty() {
+      not is_reachable(site, steps, end)
+    } else {
+      is_shortest(site, steps, way, end)
+    }
+  }
 
   var flood = Flood.new(site, steps)
   var trails = List<Trail>(), best = List<Size?>.filled(site.nodes.size, none)
+  spec var length = 1
+  proof first_is_orderly(site, steps, flood)
+  proof first_is_nearest(site, steps, flood, trails)
   while not flood.wave.is_empty() {
-    record(edit flood.wave, edit trails, towards)
-    for visit in flood.wave {
-      if visit.place.step == steps.size - 1 { best[visit.place.node] = visit.trail }
+    invariant flood.is_orderly(site, steps) and flood.has_all_within(site, steps, length)
+    invariant point_back(trails) and are_arriving(site, steps, flood.wave, trails, length)
+    invariant best.size == site.nodes.size and are_best(site, steps, trails, best)
+    invariant every node in 0..best.size {
+      end = Place { node, step: steps.size - 1 }
+      if flood.has(end) { flood.has_in_wave(end) or best[node] is not none }
     }
 
+    spec (unsorted, earlier) = (flood, trails)
+    record(edit flood.wave, edit trails, towards)
+    proof recording_keeps_order(site, steps, flood, unsorted, length)
+    proof have_all_arrived(site, steps, flood.wave, trails, unsorted.wave, earlier, length)
+    proof best_stay_best(site, steps, trails, earlier, best)
+    note_ends(edit best, flood.wave, steps.size - 1)
+    prove are_best(site, steps, trails, best)
+
+    spec before = flood
     flood.advance(site, steps)
+    proof stays_orderly(site, steps, flood, before)
+    proof stays_nearest(site, steps, flood, before, trails, length)
+    spec length += 1
   }
 
+  proof has_everything(site, steps, flood)
   Routes { towards, trails, best }
+}
+
+fn note_ends(edit best: List<Size?>, wave: [Visit], last_step: Size) {
+  claim best.size == old best.size and are_noted(best, old best, wave, last_step)
+
+  for at, visit in wave {
+    invariant best.size == old best.size and are_noted(best, old best, wave[..at], last_step)
+
+    if visit.place.step == last_step { best[visit.place.node] = visit.trail }
+  }
 }
 
 // Sorts a wave by its routes, so that the least is the first to reach whatever comes next. Their
 // trails are added in that order, so comparing two trails' positions compares their routes.
 fn record(edit wave: List<Visit>, edit trails: List<Trail>, towards: End) {
+  proved require point_back(trails) and every visit in wave { is_below(visit.trail, trails.size) }
+  claim point_back(trails) and (old trails).is_prefix_of(trails)
+  claim every visit in wave {
+    any was in old wave { is_recorded(trails, visit, was) }
+  }
+
+  claim every was in old wave {
+    any visit in wave { visit.place == was.place }
+  }
+
   wave.sort_by(visit => match towards {
     :first => (visit.place.node, visit.trail else 0)
     :last => (visit.trail else 0, visit.place.node)
   })
 
-  for edit visit in wave {
+  spec sorted = wave
+  for at in 0..wave.size {
+    invariant point_back(trails) and (old trails).is_prefix_of(trails) and wave.size == sorted.size
+    invariant every i in 0..wave.size {
+      if i < at { is_recorded(trails, wave[i], sorted[i]) } else { wave[i] == sorted[i] }
+    }
+
     // Several steps may end the same route. They have to tie, so that what follows decides.
-    trail = Trail { node: visit.place.node, previous: visit.trail }
+    trail = Trail { node: wave[at].place.node, previous: wave[at].trail }
     if trails.last() != trail { trails.push(trail) }
-    visit.trail = trails.size - 1
+    wave[at].trail = trails.size - 1
   }
 }
 
 // Returns a route from its first node to its last, if this node is listed.
 pub fn Routes.at(self, end: Node) -> List<Node>? {
-  var trail = @trails[try @best[end]], route: List<Node> = [trail.node]
-  while trail.previous is some(previous) {
-    trail = @trails[previous]
-    route.push(trail.node)
+  spec way = @way_to(end)
+  claim if result is some(route) {
+    not way.is_empty() and route == if @towards is :last { way } else { way.reversed() }
+  } else {
+    way.is_empty()
   }
 
+  var route = List<Node>(), rest = @best[end]
+  while rest is some(at) {
+    invariant way == nodes_of(@trails, rest) + route.reversed()
+
+    proof one_trail_back(@trails, at)
+    route.push(@trails[at].node)
+    rest = @trails[at].previous
+  }
+
+  if route.is_empty() { return none }
   if @towards is :last { route.reverse() }
   route
 }

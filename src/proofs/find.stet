@@ -493,3 +493,85 @@ proof fn ends_are_listed(
     if is_listed(rows, search, loaded.nodes[node].element) { ends.has(node) }
   }
 }
+
+spec fn are_named(rows: Rows, nodes: [Typed], names: [Text]) -> Bool {
+  nodes.size == names.size
+    and every i in 0..nodes.size { rows.name(nodes[i].element) == names[i].bytes }
+}
+
+proof fn way_is_a_shortest_route(
+  rows: Rows,
+  search: Search,
+  loaded: Site,
+  steps: [Step<Group>],
+  routed: Routed,
+  node: Node,
+) {
+  require is_faithful(rows, search, loaded, steps), are_named(rows, loaded.nodes, routed.names)
+  require routed.routes.towards == search.listed, node < loaded.nodes.size
+  require waves.is_shortest(loaded, steps, routed.routes.way_to(node), end_at(steps, node))
+  claim rules.is_shortest_route(rows, search, loaded.nodes[node].element, routed.shown(node))
+
+  (way, shown, element) =
+    (routed.routes.way_to(node), routed.shown(node), loaded.nodes[node].element)
+  prove shown.size == way.size and every i in 0..way.size {
+    shown[i] == (routed.names.get(way[turned(search, way.size, i)]) else "")
+  }
+
+  prove every walk: Walk {
+    if is_walk(loaded, steps, walk, end_at(steps, node)) and walk.has_nodes(way) {
+      any route: Route {
+        is_listed_by(rows, search, element, route) and route.has_names(rows, shown)
+      }
+    }
+  } by {
+    walk_is_a_route(rows, search, loaded, steps, walk, node)
+    its = route_of(search, loaded, walk)
+    prove every i in 0..way.size { rows.name(its.parts[i].element) == shown[i].bytes } by {
+      prove walk.places[turned(search, way.size, i)].node < loaded.nodes.size
+    }
+
+    prove its.has_names(rows, shown)
+  }
+
+  prove every route: Route {
+    if is_listed_by(rows, search, element, route) { route.parts.size >= way.size }
+  } by {
+    route_is_a_walk(rows, search, loaded, steps, route, node)
+  }
+}
+
+proof fn routes_are_the_answer(
+  rows: Rows,
+  search: Search,
+  loaded: Site,
+  steps: [Step<Group>],
+  routed: Routed,
+) {
+  require is_faithful(rows, search, loaded, steps), are_named(rows, loaded.nodes, routed.names)
+  require routed.routes.towards == search.listed and every node in 0..loaded.nodes.size {
+    (way, end) = (routed.routes.way_to(node), end_at(steps, node))
+    if way.is_empty() {
+      not is_reachable(loaded, steps, end)
+    } else {
+      waves.is_shortest(loaded, steps, way, end)
+    }
+  }
+
+  claim routed.is_answer(rows, search)
+
+  listed_is_in_site(rows, search, loaded, steps)
+  prove every node in 0..loaded.nodes.size {
+    if routed.shown(node).is_empty() {
+      not is_listed(rows, search, loaded.nodes[node].element)
+    } else {
+      rules.is_shortest_route(rows, search, loaded.nodes[node].element, routed.shown(node))
+    }
+  } by {
+    if routed.routes.way_to(node).is_empty() {
+      listed_exactly_when_reachable(rows, search, loaded, steps, node)
+    } else {
+      way_is_a_shortest_route(rows, search, loaded, steps, routed, node)
+    }
+  }
+}

@@ -145,3 +145,236 @@ proof fn stays_inside(
 
   if at > 0 { stays_inside(site, steps, flood, walk, end, at - 1) }
 }
+
+spec fn is_below(trail: Size?, limit: Int) -> Bool {
+  if trail is some(at) { at < limit }
+}
+
+spec fn point_back(trails: [Trail]) -> Bool {
+  every at in 0..trails.size { is_below(trails[at].previous, at) }
+}
+
+spec fn nodes_of(trails: [Trail], trail: Size?) -> [Node] {
+  decreases trails.size
+
+  at = trail else return []
+  if at >= trails.size { return [] }
+  nodes_of(trails[..at], trails[at].previous) + [trails[at].node]
+}
+
+proof fn trail_is_kept(trails: [Trail], earlier: [Trail], trail: Size?) {
+  require earlier.is_prefix_of(trails), is_below(trail, earlier.size)
+  claim nodes_of(trails, trail) == nodes_of(earlier, trail)
+
+  if trail is some(at) {
+    prove trails[..at] == earlier[..at] and trails[at] == earlier[at]
+  }
+}
+
+proof fn one_trail_back(trails: [Trail], at: Size) {
+  require point_back(trails)
+  claim if at < trails.size {
+    nodes_of(trails, at) == nodes_of(trails, trails[at].previous) + [trails[at].node]
+  }
+
+  if at < trails.size { trail_is_kept(trails, trails[..at], trails[at].previous) }
+}
+
+spec fn Flood.has_all_within(self, site: Site, steps: [Step<Group>], length: Int) -> Bool {
+  length >= 1 and every end: Place {
+    every walk: Walk {
+      if is_walk(site, steps, walk, end) and walk.places.size <= length { @has(end) }
+    }
+  }
+}
+
+// Each visit's trail lacks only its node to be a shortest way there, of this length.
+spec fn are_arriving(
+  site: Site,
+  steps: [Step<Group>],
+  wave: [Visit],
+  trails: [Trail],
+  length: Int,
+) -> Bool {
+  every visit in wave {
+    is_below(visit.trail, trails.size)
+      and nodes_of(trails, visit.trail).size + 1 == length
+      and is_shortest(site, steps, nodes_of(trails, visit.trail) + [visit.place.node], visit.place)
+  }
+}
+
+spec fn have_arrived(
+  site: Site,
+  steps: [Step<Group>],
+  wave: [Visit],
+  trails: [Trail],
+  length: Int,
+) -> Bool {
+  every visit in wave {
+    visit.trail is some(at)
+      and at < trails.size
+      and nodes_of(trails, visit.trail).size == length
+      and is_shortest(site, steps, nodes_of(trails, visit.trail), visit.place)
+  }
+}
+
+spec fn is_recorded(trails: [Trail], visit: Visit, was: Visit) -> Bool {
+  visit.place == was.place
+    and visit.trail is some(at)
+    and at < trails.size
+    and trails[at] == Trail { node: was.place.node, previous: was.trail }
+}
+
+spec fn are_best(site: Site, steps: [Step<Group>], trails: [Trail], best: [Size?]) -> Bool {
+  steps.size > 0 and every node in 0..best.size {
+    if best[node] is some(at) {
+      at < trails.size and is_shortest(site, steps, nodes_of(trails, best[node]), Place {
+        node,
+        step: steps.size - 1,
+      })
+    }
+  }
+}
+
+// A node has the trail of a visit by the last step, if there's one, and otherwise what it had.
+spec fn are_noted(best: [Size?], before: [Size?], wave: [Visit], last_step: Size) -> Bool {
+  best.size == before.size and every node in 0..best.size {
+    end = Place { node, step: last_step }
+    (any visit in wave { visit.place == end and visit.trail == best[node] })
+      or (best[node] == before[node] and every visit in wave { visit.place != end })
+  }
+}
+
+proof fn first_is_nearest(site: Site, steps: [Step<Group>], flood: Flood, trails: [Trail]) {
+  require flood.is_first(site, steps, site.nodes.size)
+  claim flood.has_all_within(site, steps, 1) and are_arriving(site, steps, flood.wave, trails, 1)
+
+  prove every visit in flood.wave {
+    is_shortest(site, steps, nodes_of(trails, visit.trail) + [visit.place.node], visit.place)
+  } by {
+    walk = Walk { places: [visit.place] }
+    prove is_walk(site, steps, walk, visit.place)
+      and walk.has_nodes(nodes_of(trails, visit.trail) + [visit.place.node])
+  }
+}
+
+proof fn recording_keeps_order(
+  site: Site,
+  steps: [Step<Group>],
+  flood: Flood,
+  before: Flood,
+  length: Int,
+) {
+  require before.is_orderly(site, steps), before.has_all_within(site, steps, length)
+  require identical(flood.taken, before.taken)
+  require every visit in flood.wave { before.has_in_wave(visit.place) }
+  require every was in before.wave { flood.has_in_wave(was.place) }
+  claim flood.is_orderly(site, steps) and flood.has_all_within(site, steps, length)
+}
+
+proof fn have_all_arrived(
+  site: Site,
+  steps: [Step<Group>],
+  wave: [Visit],
+  trails: [Trail],
+  unsorted: [Visit],
+  earlier: [Trail],
+  length: Int,
+) {
+  require are_arriving(site, steps, unsorted, earlier, length)
+  require point_back(trails), earlier.is_prefix_of(trails)
+  require every visit in wave {
+    any was in unsorted { is_recorded(trails, visit, was) }
+  }
+
+  claim have_arrived(site, steps, wave, trails, length)
+
+  prove every visit in wave {
+    every was in unsorted {
+      if is_recorded(trails, visit, was) {
+        nodes_of(trails, visit.trail) == nodes_of(earlier, was.trail) + [was.place.node]
+      }
+    }
+  } by {
+    if visit.trail is some(at) { one_trail_back(trails, at) }
+    trail_is_kept(trails, earlier, was.trail)
+  }
+}
+
+proof fn best_stay_best(
+  site: Site,
+  steps: [Step<Group>],
+  trails: [Trail],
+  earlier: [Trail],
+  best: [Size?],
+) {
+  require are_best(site, steps, earlier, best), earlier.is_prefix_of(trails)
+  claim are_best(site, steps, trails, best)
+
+  prove every node in 0..best.size {
+    nodes_of(trails, best[node]) == nodes_of(earlier, best[node])
+  } by {
+    trail_is_kept(trails, earlier, best[node])
+  }
+}
+
+// A place that's new lies beyond every walk of this length, so one more node is the least it takes.
+proof fn next_is_shortest(
+  site: Site,
+  steps: [Step<Group>],
+  flood: Flood,
+  nodes: [Node],
+  from: Place,
+  to: Place,
+) {
+  require is_shortest(site, steps, nodes, from), leads(site, steps, from, to)
+  require flood.has_all_within(site, steps, nodes.size), not flood.has(to)
+  claim is_shortest(site, steps, nodes + [to.node], to)
+
+  prove every walk: Walk {
+    if is_walk(site, steps, walk, from) and walk.has_nodes(nodes) {
+      any longer: Walk {
+        is_walk(site, steps, longer, to) and longer.has_nodes(nodes + [to.node])
+      }
+    }
+  } by {
+    extended = Walk { places: walk.places + [to] }
+    prove is_walk(site, steps, extended, to) and extended.has_nodes(nodes + [to.node])
+  }
+}
+
+proof fn stays_nearest(
+  site: Site,
+  steps: [Step<Group>],
+  flood: Flood,
+  before: Flood,
+  trails: [Trail],
+  length: Int,
+) {
+  require before.is_orderly(site, steps), before.has_all_within(site, steps, length)
+  require have_arrived(site, steps, before.wave, trails, length)
+  require flood.is_spread_from(site, steps, before)
+  require every from in before.wave { flood.has_all_after(site, steps, from.place) }
+  claim flood.has_all_within(site, steps, length + 1)
+  claim are_arriving(site, steps, flood.wave, trails, length + 1)
+
+  prove every end: Place {
+    every walk: Walk {
+      if is_walk(site, steps, walk, end) and walk.places.size == length + 1 { flood.has(end) }
+    }
+  } by {
+    last = walk.places[length - 1]
+    prove is_walk(site, steps, Walk { places: walk.places[..length] }, last)
+    prove before.has(last) and leads(site, steps, last, end)
+  }
+
+  prove every visit in flood.wave {
+    every from in before.wave {
+      if follows(site, steps, from, visit) {
+        is_shortest(site, steps, nodes_of(trails, visit.trail) + [visit.place.node], visit.place)
+      }
+    }
+  } by {
+    next_is_shortest(site, steps, before, nodes_of(trails, from.trail), from.place, visit.place)
+  }
+}
