@@ -54,6 +54,21 @@ spec fn is_plain(search: Search) -> Bool {
     and every step in search.pattern.steps { step is not :gap }
 }
 
+// With plain types alone, a search lists what a query does.
+pub proof fn agrees_with_query(rows: Rows, search: Search, path: [Text]) {
+  require is_plain(search), search.pattern.steps.size == path.size
+  require every i, step in search.pattern.steps {
+    step is :one_of(types) and types.keys() == [path[i]]
+  }
+
+  claim every element: Element {
+    is_listed(rows, search, element) == rules.is_reached(rows, path, element)
+  }
+
+  plain_routes_list_the_ends(rows, search)
+  leads_like_a_path(rows, search, path, path.size - 1)
+}
+
 // Follows the steps through the summary, a level for each link, as a query does.
 fn from_groups(edit tables: Tables, depth: Level, search: Search) -> List<Element> {
   proved require is_plain(search) and search.pattern.steps.size <= depth + 1

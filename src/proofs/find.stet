@@ -205,6 +205,26 @@ proof fn plain_routes_list_the_ends(rows: Rows, search: Search) {
   }
 }
 
+proof fn leads_like_a_path(rows: Rows, search: Search, path: [Text], last: Int) {
+  require is_plain(search), 0 <= last < path.size == search.pattern.steps.size
+  require every i, step in search.pattern.steps {
+    step is :one_of(types) and types.keys() == [path[i]]
+  }
+
+  claim every element: Element {
+    leads_to(rows, search, last, element) == rules.is_reached(rows, path[..last + 1], element)
+  }
+
+  decreases last
+
+  if last > 0 { leads_like_a_path(rows, search, path, last - 1) }
+  prove path[..last + 1][..last] == path[..last]
+  prove every element: Element {
+    is_allowed(rows, search, Part { element, step: last })
+      == (rules.type_of(rows, element) == path[last])
+  }
+}
+
 // The part of a route that a place in the site stands for.
 spec fn part_at(search: Search, loaded: Site, place: Place) -> Part {
   Part {
