@@ -138,16 +138,7 @@ fn members(edit tables: Tables, ends: [Group]) -> List<Element> {
   }
 
   var found = List<Element>()
-  for at, group in ends {
-    invariant if tables.reads_agree and groups.is_sound(tables.rows) {
-      every element: Element {
-        found.has(element) == any end in ends[..at] { tables.rows.summary.is_member(end, element) }
-      }
-    }
-
-    found.append(groups.members(edit tables, group))
-  }
-
+  for group in ends { found.append(groups.members(edit tables, group)) }
   found
 }
 
@@ -254,24 +245,10 @@ fn by_name(edit tables: Tables, elements: [Typed]) -> (List<Typed>, List<Text>) 
   spec is_covered = tables.reads_agree
     and graph.is_sound(tables.rows)
     and elements.all_distinct(typed => typed.element)
-  prove if is_covered { named.all_distinct(pair => pair.0) }
-  prove if is_covered { named.all_distinct(pair => pair.1.element) }
-  prove if is_covered {
-    every pair in named { tables.rows.name(pair.1.element) == pair.0.bytes }
-  }
-
-  prove if is_covered {
-    every typed: Typed {
-      elements.has(typed) == any pair in named { pair.1 == typed }
-    }
-  }
 
   named.sort_by(pair => pair.0[..])
   prove if is_covered { named.all_distinct(pair => pair.0) }
   prove if is_covered { named.all_distinct(pair => pair.1.element) }
-  prove if is_covered {
-    every pair in named { tables.rows.name(pair.1.element) == pair.0.bytes }
-  }
 
   prove if is_covered {
     every typed: Typed {

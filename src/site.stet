@@ -77,7 +77,6 @@ pub fn load(edit tables: Tables, take nodes: List<Typed>, towards: End) -> Site 
   all = graph.links(edit tables)
   var links = List.filled(nodes.size, List<Node>())
   for at, link in all {
-    invariant links.size == nodes.size
     invariant if nodes.all_distinct(typed => typed.element) {
       every from in 0..nodes.size {
         every to in 0..nodes.size {

@@ -65,8 +65,6 @@ fn Flood.new(site: Site, steps: [Step<Group>]) -> Flood {
 
   var flood = Flood { wave: [], taken: List.filled_by(steps.size, _ => BitSet.new()) }
   for node in 0..site.nodes.size {
-    invariant flood.is_first(site, steps, node)
-
     flood.offer(site, steps, Visit { place: Place { node, step: 0 }, trail: none })
   }
 
@@ -79,12 +77,7 @@ fn Flood.advance(edit self, site: Site, steps: [Step<Group>]) {
   claim every from in old @wave { @has_all_after(site, steps, from.place) }
 
   wave = replace(edit @wave, [])
-  for at, from in wave {
-    invariant @is_spread_from(site, steps, old self)
-    invariant every done in wave[..at] { @has_all_after(site, steps, done.place) }
-
-    @spread(site, steps, from)
-  }
+  for from in wave { @spread(site, steps, from) }
 }
 
 fn Flood.spread(edit self, site: Site, steps: [Step<Group>], from: Visit) {
@@ -94,13 +87,9 @@ fn Flood.spread(edit self, site: Site, steps: [Step<Group>], from: Visit) {
   links = site.links[from.place.node]
   for step in from.place.step..min(from.place.step + 3, steps.size) {
     invariant @has_grown(site, steps, old self, from)
-    invariant every to: Place {
-      if leads(site, steps, from.place, to) and to.step < step { @has(to) }
-    }
 
     if not can_follow(steps, from.place.step, step) { continue }
     for at, node in links {
-      invariant @has_grown(site, steps, old self, from)
       invariant every to: Place {
         if leads(site, steps, from.place, to)
             and (to.step < step or (to.step == step and links[..at].has(to.node))) {
@@ -141,6 +130,7 @@ pub fn ends(site: Site, steps: [Step<Group>]) -> List<Node> {
   var flood = Flood.new(site, steps)
   proof first_is_orderly(site, steps, flood)
   while not flood.wave.is_empty() {
+    // It has only what can be reached, and only its wave can lead to more.
     invariant flood.is_orderly(site, steps)
 
     spec before = flood
@@ -185,11 +175,13 @@ pub fn routes(site: Site, steps: [Step<Group>], towards: End) -> Routes {
   var flood = Flood.new(site, steps)
   var trails = List<Trail>(), best = List<Size?>.filled(site.nodes.size, none)
   spec var length = 1
-  proof first_is_orderly(site, steps, flood)
   proof first_is_nearest(site, steps, flood, trails)
   while not flood.wave.is_empty() {
+    // It has the end of every walk so far, and its wave has those that take this many elements.
     invariant flood.is_orderly(site, steps) and flood.has_all_within(site, steps, length)
     invariant point_back(trails) and are_arriving(site, steps, flood.wave, trails, length)
+
+    // Each end that an earlier wave reached has a shortest route.
     invariant best.size == site.nodes.size and are_best(site, steps, trails, best)
     invariant every node in 0..best.size {
       end = Place { node, step: steps.size - 1 }
@@ -218,9 +210,7 @@ pub fn routes(site: Site, steps: [Step<Group>], towards: End) -> Routes {
 fn note_ends(edit best: List<Size?>, wave: [Visit], last_step: Size) {
   claim best.size == old best.size and are_noted(best, old best, wave, last_step)
 
-  for at, visit in wave {
-    invariant best.size == old best.size and are_noted(best, old best, wave[..at], last_step)
-
+  for visit in wave {
     if visit.place.step == last_step { best[visit.place.node] = visit.trail }
   }
 }
@@ -243,13 +233,7 @@ fn record(edit wave: List<Visit>, edit trails: List<Trail>, towards: End) {
     :last => (visit.trail else 0, visit.place.node)
   })
 
-  spec sorted = wave
   for at in 0..wave.size {
-    invariant point_back(trails) and (old trails).is_prefix_of(trails) and wave.size == sorted.size
-    invariant every i in 0..wave.size {
-      if i < at { is_recorded(trails, wave[i], sorted[i]) } else { wave[i] == sorted[i] }
-    }
-
     // Several steps may end the same route. They have to tie, so that what follows decides.
     trail = Trail { node: wave[at].place.node, previous: wave[at].trail }
     if trails.last() != trail { trails.push(trail) }
@@ -270,7 +254,6 @@ pub fn Routes.at(self, end: Node) -> List<Node>? {
   while rest is some(at) {
     invariant way == nodes_of(@trails, rest) + route.reversed()
 
-    proof one_trail_back(@trails, at)
     route.push(@trails[at].node)
     rest = @trails[at].previous
   }

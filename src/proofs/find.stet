@@ -83,13 +83,6 @@ proof fn first_ends(rows: Rows, depth: Level, search: Search, steps: [Step<Group
   }
 
   claim are_ends(rows, search, 0, ends)
-
-  prove every element: Element {
-    leads_to(rows, search, 0, element)
-      == (rows.summary.group_of(0, element) is some(kind) and ends.has(kind))
-  } by {
-    takes_by_group(rows, depth, search, steps, 0, element)
-  }
 }
 
 // All the members of a group have a parent in each group that links to it, and in no other.
@@ -171,10 +164,7 @@ proof fn route_leads_on(rows: Rows, search: Search, route: Route, at: Int) {
   claim route.parts[at].step == at and leads_to(rows, search, at, route.parts[at].element)
   decreases at
 
-  if at > 0 {
-    route_leads_on(rows, search, route, at - 1)
-    prove search.pattern.steps.get(at) is not some(:gap)
-  }
+  if at > 0 { route_leads_on(rows, search, route, at - 1) }
 }
 
 proof fn plain_routes_list_the_ends(rows: Rows, search: Search) {
@@ -197,11 +187,6 @@ proof fn plain_routes_list_the_ends(rows: Rows, search: Search) {
     if leads_to(rows, search, last, element) { is_listed(rows, search, element) }
   } by {
     end_has_a_route(rows, search, last, element)
-    prove every route: Route {
-      if is_plain_route(rows, search, route, last, element) {
-        is_listed_by(rows, search, element, route)
-      }
-    }
   }
 }
 
@@ -218,11 +203,6 @@ proof fn leads_like_a_path(rows: Rows, search: Search, path: [Text], last: Int) 
   decreases last
 
   if last > 0 { leads_like_a_path(rows, search, path, last - 1) }
-  prove path[..last + 1][..last] == path[..last]
-  prove every element: Element {
-    is_allowed(rows, search, Part { element, step: last })
-      == (rules.type_of(rows, element) == path[last])
-  }
 }
 
 // The part of a route that a place in the site stands for.
@@ -278,7 +258,6 @@ proof fn site_is_faithful(
         == is_allowed(rows, search, part_at(search, loaded, place))
     }
   } by {
-    prove loaded.nodes.has(loaded.nodes[place.node])
     takes_by_group(rows, depth, search, steps, place.step, loaded.nodes[place.node].element)
   }
 
@@ -319,15 +298,6 @@ proof fn leads_like_the_graph(
   claim waves.leads(loaded, steps, from, to)
     == (rows.has_link(above.element, below.element)
       and rules.are_in_turn(search.pattern.steps, above.step, below.step))
-
-  named = search.pattern.steps
-  prove if below.step > above.step + 2 {
-    named.get(above.step + 1) is not some(:gap) or named.get(above.step + 2) is not some(:gap)
-  }
-
-  prove if below.step == above.step + 2 {
-    (named.get(above.step + 1) is some(:gap)) == (steps[from.step + 1] is :gap)
-  }
 }
 
 spec fn end_at(steps: [Step<Group>], node: Node) -> Place {
@@ -352,9 +322,6 @@ proof fn walk_is_a_route(
   size = places.size
   prove every i in 0..size { waves.is_open(loaded, steps, places[i]) }
   prove are_alike(search, loaded, walk, route)
-  prove every i in 0..size { is_allowed(rows, search, route.parts[i]) } by {
-    prove waves.is_open(loaded, steps, places[turned(search, size, i)])
-  }
 
   prove every i in 1..size {
     rows.has_link(route.parts[i - 1].element, route.parts[i].element)
@@ -422,18 +389,11 @@ proof fn route_is_a_walk(
   prove every i in 0..size {
     waves.is_open(loaded, steps, places[i])
       and part_at(search, loaded, places[i]) == route.parts[turned(search, size, i)]
-  } by {
-    prove is_allowed(rows, search, route.parts[turned(search, size, i)])
   }
 
   prove every i in 1..size { waves.leads(loaded, steps, places[i - 1], places[i]) } by {
-    at = if search.listed is :last { i } else { size - i }
-    prove rows.has_link(route.parts[at - 1].element, route.parts[at].element)
-      and rules.are_in_turn(search.pattern.steps, route.parts[at - 1].step, route.parts[at].step)
     leads_like_the_graph(rows, search, loaded, steps, places[i - 1], places[i])
   }
-
-  prove places[size - 1] == end_at(steps, node)
 }
 
 proof fn listed_exactly_when_reachable(
@@ -464,26 +424,6 @@ proof fn listed_exactly_when_reachable(
   }
 }
 
-proof fn listed_is_in_site(rows: Rows, search: Search, loaded: Site, steps: [Step<Group>]) {
-  require is_faithful(rows, search, loaded, steps)
-  claim every element: Element {
-    if is_listed(rows, search, element) {
-      any typed in loaded.nodes { typed.element == element }
-    }
-  }
-
-  prove every element: Element {
-    every route: Route {
-      if is_listed_by(rows, search, element, route) {
-        any typed in loaded.nodes { typed.element == element }
-      }
-    }
-  } by {
-    prove is_allowed(rows, search, route.parts[0])
-      and is_allowed(rows, search, route.parts[route.parts.size - 1])
-  }
-}
-
 proof fn ends_are_listed(
   rows: Rows,
   search: Search,
@@ -501,16 +441,11 @@ proof fn ends_are_listed(
     is_listed(rows, search, element) == any node in ends { loaded.nodes[node].element == element }
   }
 
-  listed_is_in_site(rows, search, loaded, steps)
   prove every node: Node {
     ends.has(node)
       == (node < loaded.nodes.size and is_listed(rows, search, loaded.nodes[node].element))
   } by {
     listed_exactly_when_reachable(rows, search, loaded, steps, node)
-  }
-
-  prove every node in 0..loaded.nodes.size {
-    if is_listed(rows, search, loaded.nodes[node].element) { ends.has(node) }
   }
 }
 
@@ -534,9 +469,6 @@ proof fn way_is_a_shortest_route(
 
   (way, shown, element) =
     (routed.routes.way_to(node), routed.shown(node), loaded.nodes[node].element)
-  prove shown.size == way.size and every i in 0..way.size {
-    shown[i] == (routed.names.get(way[turned(search, way.size, i)]) else "")
-  }
 
   prove every walk: Walk {
     if is_walk(loaded, steps, walk, end_at(steps, node)) and walk.has_nodes(way) {
@@ -547,11 +479,7 @@ proof fn way_is_a_shortest_route(
   } by {
     walk_is_a_route(rows, search, loaded, steps, walk, node)
     its = route_of(search, loaded, walk)
-    prove every i in 0..way.size { rows.name(its.parts[i].element) == shown[i].bytes } by {
-      prove walk.places[turned(search, way.size, i)].node < loaded.nodes.size
-    }
-
-    prove its.has_names(rows, shown)
+    prove every i in 0..way.size { rows.name(its.parts[i].element) == shown[i].bytes }
   }
 
   prove every route: Route {
@@ -580,7 +508,6 @@ proof fn routes_are_the_answer(
 
   claim routed.is_answer(rows, search)
 
-  listed_is_in_site(rows, search, loaded, steps)
   prove every node in 0..loaded.nodes.size {
     if routed.shown(node).is_empty() {
       not is_listed(rows, search, loaded.nodes[node].element)

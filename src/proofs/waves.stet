@@ -162,24 +162,6 @@ spec fn nodes_of(trails: [Trail], trail: Size?) -> [Node] {
   nodes_of(trails[..at], trails[at].previous) + [trails[at].node]
 }
 
-proof fn trail_is_kept(trails: [Trail], earlier: [Trail], trail: Size?) {
-  require earlier.is_prefix_of(trails), is_below(trail, earlier.size)
-  claim nodes_of(trails, trail) == nodes_of(earlier, trail)
-
-  if trail is some(at) {
-    prove trails[..at] == earlier[..at] and trails[at] == earlier[at]
-  }
-}
-
-proof fn one_trail_back(trails: [Trail], at: Size) {
-  require point_back(trails)
-  claim if at < trails.size {
-    nodes_of(trails, at) == nodes_of(trails, trails[at].previous) + [trails[at].node]
-  }
-
-  if at < trails.size { trail_is_kept(trails, trails[..at], trails[at].previous) }
-}
-
 spec fn Flood.has_all_within(self, site: Site, steps: [Step<Group>], length: Int) -> Bool {
   length >= 1 and every end: Place {
     every walk: Walk {
@@ -288,17 +270,6 @@ proof fn have_all_arrived(
   }
 
   claim have_arrived(site, steps, wave, trails, length)
-
-  prove every visit in wave {
-    every was in unsorted {
-      if is_recorded(trails, visit, was) {
-        nodes_of(trails, visit.trail) == nodes_of(earlier, was.trail) + [was.place.node]
-      }
-    }
-  } by {
-    if visit.trail is some(at) { one_trail_back(trails, at) }
-    trail_is_kept(trails, earlier, was.trail)
-  }
 }
 
 proof fn best_stay_best(
@@ -310,12 +281,6 @@ proof fn best_stay_best(
 ) {
   require are_best(site, steps, earlier, best), earlier.is_prefix_of(trails)
   claim are_best(site, steps, trails, best)
-
-  prove every node in 0..best.size {
-    nodes_of(trails, best[node]) == nodes_of(earlier, best[node])
-  } by {
-    trail_is_kept(trails, earlier, best[node])
-  }
 }
 
 // A place that's new lies beyond every walk of this length, so one more node is the least it takes.
@@ -365,7 +330,6 @@ proof fn stays_nearest(
   } by {
     last = walk.places[length - 1]
     prove is_walk(site, steps, Walk { places: walk.places[..length] }, last)
-    prove before.has(last) and leads(site, steps, last, end)
   }
 
   prove every visit in flood.wave {
