@@ -38,7 +38,8 @@ SPEC.md is a brief, so these were decided here. The owner has accepted each answ
 2. Two elements share a group when their surroundings match, and only then, whatever edits led
    there.
 3. Every element is in exactly one group at each level, even after a crash.
-4. A batch of edits is saved whole or not at all, and once it's reported as done it's never lost.
+4. A batch of edits or a `retype` is saved whole or not at all, and once it's reported as done it's
+   never lost.
 5. Commands that run at the same time act as if one ran after the other.
 6. A damaged page is reported, and never turned into a wrong answer. That includes a page, or a
    journal, that was replaced by an older copy of itself.
@@ -47,6 +48,8 @@ SPEC.md is a brief, so these were decided here. The owner has accepted each answ
 8. Every route that `find` shows is in the graph, matches the pattern, has no avoided type, and is a
    shortest one.
 9. A command uses only pages that it opened after its turn came.
+10. A `retype` changes only the elements that had the type OLD, and only in their type. Every name
+    and link stays as it was.
 
 ## Other rules
 - Names and types are UTF-8 of any length, without control characters or marks that change the
@@ -61,6 +64,13 @@ SPEC.md is a brief, so these were decided here. The owner has accepted each answ
   A type that some element has gets no warning, even if it's both in the pattern and avoided.
 - A step that begins with a dash goes after `--` or a backslash, and such a type is avoided by
   `--avoid=TYPE`.
+- `retype` may give a type that other elements already have. The two types then become one, and
+  their groups rejoin wherever the surroundings now match.
+- `retype`'s NEW is refused exactly when no `put` line could give it. So it has to be UTF-8 with no
+  direction marks, and only an ASCII space counts as a space at its ends. OLD can be anything. If
+  either begins with a dash, it goes after `--`.
+- A `retype` counts as an edit wherever these notes speak of one. But if OLD and NEW are the same it
+  writes nothing, so it doesn't finish a journal or give an older store its ledger.
 - The depth is from 0 to 65,535. It only affects speed and size, and never an answer of `query` or
   `find`.
 - An edit waits for the commands that have the store, and later ones wait for the edit. So a stream
