@@ -1,4 +1,5 @@
 // The text form of edits, one to a line.
+import system
 import ./store { Edit }
 
 pub table Problem   | message: LogLine {
@@ -31,6 +32,21 @@ pub fn parse(line: [u8]) -> Edit? {
   }
 }
 
+pub table TypeProblem | message: Str {
+  empty               | "a type can't be empty"
+  not_utf8            | "a type has to be UTF-8"
+  control_character   | "a type can't have control characters"
+  outer_space         | "a type can't begin or end with a space"
+}
+
+// Refuses a type from the command line, unless a `put` line could give it.
+pub fn check_type(kind: Str) {
+  if kind.is_empty() { fail TypeProblem.empty }
+  if system.raw_name_bytes(kind).utf8() is none { fail TypeProblem.not_utf8 }
+  if kind.chars.any(char => char.is_unsafe_to_print()) { fail TypeProblem.control_character }
+  if kind.trim() != kind { fail TypeProblem.outer_space }
+}
+
 test parse {
   "put b1 unlabeled button" => :put("b1", "unlabeled button")
   " put\t#menü  form \t"    => :put("#menü", "form")
@@ -58,3 +74,26 @@ test "a line that isn't an edit is refused" {
 expect parse([0xff]) fails Problem.not_utf8
 expect parse("put a\u{1b}[2J form") fails Problem.control_character
 expect parse("link a b\tc") fails Problem.control_character
+
+expect check_type("") fails TypeProblem.empty
+expect check_type(system.decode_file_name([0xff])) fails TypeProblem.not_utf8
+expect check_type(each("a\tb", "a\n", "\u{202e}a")) fails TypeProblem.control_character
+expect check_type(each(" ", " form", "web form ")) fails TypeProblem.outer_space
+
+test "a type is accepted exactly when a put line could give it" (middle: Text) {
+  ends = ["", "a", " ", "#", "\t", "\r", "\n", "\u{b}", "\u{85}", "\u{a0}", "\u{2028}", "\u{feff}"]
+  for first in ends {
+    for last in ends {
+      kind = "{first}{middle}{last}"
+      is_accepted = {
+        check_type(kind)
+        true
+      } catch _ {
+        false
+      }
+
+      parsed = parse("put a {kind}") catch _ { none }
+      expect is_accepted == (parsed == Edit.put("a", kind))
+    }
+  }
+}
