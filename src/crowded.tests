@@ -2,7 +2,7 @@
 // a group's members, an element's parents or children, a signature, a name or a type.
 import random
 import system { FakeDisk }
-import ./helpers { commit }
+import ./helpers { commit, retype_both }
 import ./model { Model }
 import ./query
 import ./store { Edit, Listing, Store }
@@ -118,6 +118,23 @@ test "groups and queries are the model's on a crowded site" (seed: u64) {
     }
 
     commit(edits)
+    compare(edit rng, model)
+  }
+}
+
+test "groups and queries are the model's after retypes on a crowded site" {
+  set_time_limit(120s)
+  var rng = random.new(1), model = Model.new()
+  expect store.create("store", 2) is :copied
+  commit(applied(first_batch(), edit model))
+  for (from, to) in [
+    (container_type(2), "dialog"),
+    (container_type(1499), "dialog"),
+    ("button", container_type(102)),
+    (container_type(102), "link"),
+    ("form", "link"),
+  ] {
+    retype_both(edit model, from, to)
     compare(edit rng, model)
   }
 }

@@ -19,6 +19,15 @@ pub fn commit(edits: [Edit]) {
   expect batch.commit() is :copied
 }
 
+// Changes a type in both the store and its model.
+pub fn retype_both(edit graph: Model, from: Text, to: Text) {
+  if graph.retype(from, to) {
+    expect store.retype("store", from, to) == if from == to { none } else { some(:copied) }
+  } else {
+    expect store.retype("store", from, to) fails store.UnknownType { name: from }
+  }
+}
+
 // Makes a store, and then calls `inspect` after each of some random batches, small and large.
 pub fn after_random_batches(seed: u64, batch_count: Int, inspect: fn(edit Store, Model)) {
   var rng = random.new(seed), graph = Model.new()

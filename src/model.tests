@@ -23,6 +23,13 @@ pub fn Model.apply(edit self, change: Edit) {
   }
 }
 
+// Every element whose type is `from` gets the type `to`. Returns false if there's none.
+pub fn Model.retype(edit self, from: Text, to: Text) -> Bool {
+  names = @types.keys().filter(name => @types[name] == from)
+  for name in names { @types[name] = to }
+  not names.is_empty()
+}
+
 // Elements belong together if they have the same type, and their parents fall in the same groups
 // of the level before.
 pub fn Model.partition(self, level: Int) -> List<List<Text>> {

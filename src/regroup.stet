@@ -16,7 +16,7 @@ import ./tables { Tables }
 // What has changed in the graph since the groups were last right.
 pub data Changes {
   types: Map<Element, Text> = Map(),  // the elements that were added or given a type
-  relinked: Set<Element> = Set(),     // the elements that gained or lost a parent
+  relinked: Set<Element> = Set(),     // those that gained or lost a parent, or are near a `retype`
 }
 
 // The groups are right, apart from what these changes name.
@@ -80,6 +80,27 @@ pub fn regroup(edit tables: Tables, depth: Level, changes: Changes) {
 pub spec fn has_new_types(rows: Rows, before: Rows, changes: Changes) -> Bool {
   rows.only_summary_changed(before)
     and every element: Element { type_of(rows, element) == changes.type_of(before, element) }
+}
+
+// Gives all the members of a group of level 0 another type, and returns what that leaves for
+// `regroup`. Only this group's signature spells the type, so a fresh one leaves nothing.
+pub fn retype(edit tables: Tables, group: Group, kind: Text) -> Changes {
+  wanted = Signature.of_type(kind)
+  other = groups.find(edit tables, wanted) else {
+    groups.redefine(edit tables, group, wanted)
+    return Changes {}
+  }
+
+  merge_types(edit tables, group, other)
+}
+
+// Moves all the members of one group of level 0 to another. Above that level, their signatures and
+// their children's still name the group that's gone.
+fn merge_types(edit tables: Tables, dropped: Group, kept: Group) -> Changes {
+  moved = graph.in_order(groups.members(edit tables, dropped))
+  groups.leave(edit tables, 0, dropped, moved)
+  groups.join(edit tables, 0, kept, moved)
+  Changes { relinked: Set.of(with_children(edit tables, copy moved, moved)) }
 }
 
 // Adds the children of these parents, and drops repeats.

@@ -244,6 +244,20 @@ fn Batch.remove(edit self, name: Text) {
   }
 }
 
+pub data UnknownType { name: Text }
+
+// Gives every element of the type `from` the type `to`, in a batch of its own. If they're the same,
+// it saves nothing and returns none.
+pub fn retype(folder: Path, from: Text, to: Text) -> Committed? {
+  var batch = begin(folder)
+  edit tables = batch.store.tables
+  group = groups.find(edit tables, :of_type(from)) else fail UnknownType { name: from }
+  if from == to { return none }
+
+  batch.changes = regroup.retype(edit tables, group, to)
+  batch.commit()
+}
+
 pub data Listing { kind: Text, members: List<Text> }
 
 // Returns the groups of a level, sorted by their members' names.

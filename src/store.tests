@@ -1,6 +1,10 @@
 import io
+import random
 import system { FakeDisk }
-import ./helpers { after_random_batches, commit }
+import ./helpers { after_random_batches, commit, retype_both }
+import ./model { Model, kinds }
+import ./query
+import ./verify
 import ./signature { Group }
 
 with Fs, Disk, FileInfo, FileControl = FakeDisk.new()
@@ -68,6 +72,61 @@ test "a whole group that changes alike stays in place, and so do its children" {
 test "two whole groups can swap their types" {
   create_two_dialogs()
   commit([:put("d1", "form"), :put("d2", "form"), :put("f1", "dialog"), :put("f2", "dialog")])
+  for level in 0..=u16(2) { expect shown(level) == "b1 b2 | d1 d2 | f1 f2" }
+}
+
+// Edits bring back a type that was renamed, so the new type is sometimes fresh and sometimes in
+// use.
+test "the names, links and groups are the model's after every retype" (seed: u64) {
+  var rng = random.new(seed), expected = Model.new()
+  name_count = 2 + rng.below(20)
+  types = kinds + ["Form", "long".repeat(400)]
+  expect create("store", u16(rng.below(5))) is :copied
+  for round in 0..12 {
+    var edits = List<Edit>()
+    for _ in 0..if round % 4 == 0 { 50 } else { rng.below(3) } {
+      change = expected.random_edit(edit rng, name_count)
+      expected.apply(change)
+      edits.push(change)
+    }
+
+    commit(edits)
+    retype_both(edit expected, types[rng.below(types.size)], types[rng.below(types.size)])
+
+    var store = open_to_read("store")
+    _ = verify.run(edit store)
+    expect link_names(edit store.tables) == expected.links
+    for level in 0..=store.depth {
+      expect store.list_groups(level) == expected.partition(level)
+        .map(members => Listing { kind: expected.types[members[0]], members })
+    }
+
+    for _ in 0..10 {
+      path = List.filled_by(1 + rng.below(4), _ => types[rng.below(types.size)])
+      expect query.run(edit store, path) == expected.walk(path)
+    }
+  }
+}
+
+fn link_names(edit stored: Tables) -> Set<(Text, Text)> {
+  Set.of(
+    graph.links(edit stored)
+      .map(link => (graph.name(edit stored, link.parent), graph.name(edit stored, link.child)))
+  )
+}
+
+test "a fresh type moves nothing" {
+  create_two_dialogs()
+  before = ["d1", "f1", "b1"].map(name => groups_of(name))
+  expect retype("store", "form", "web form") is some(:copied)
+  expect ["d1", "f1", "b1"].map(name => groups_of(name)) == before
+}
+
+test "a type that's in use rejoins groups at every level" {
+  create_two_dialogs()
+  commit([:put("d2", "modal")])
+  expect shown(2) == "b1 | b2 | d1 | d2 | f1 | f2"
+  expect retype("store", "modal", "dialog") is some(:copied)
   for level in 0..=u16(2) { expect shown(level) == "b1 b2 | d1 d2 | f1 f2" }
 }
 
