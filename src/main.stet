@@ -18,6 +18,7 @@ type Command =
   | create(store: cli.File, CreateOptions)  // make an empty store in a folder
   // apply the edits in a file or standard input, all or none
   | edit(store: cli.File, file: cli.File?)
+  | retype(store: cli.File, old: Text, new: Text)  // give every element of type OLD the type NEW
   | query(store: cli.File, types: Types)  // list the elements at the end of a path of types
   // list the ends of the routes that match a pattern, whose steps are TYPE, TYPE|TYPE, * or ...
   | find(store: cli.File, steps: List<Text>, FindOptions)
@@ -75,8 +76,10 @@ fn main() -> u8 {
   run(command) catch failure {
     return match failure {
       Refused(refused) => report(1, refused.message)
+      store.UnknownType(unknown) => report(1, no_element_has(unknown.name))
       OpenError(reason) => report(1, reason.message)
       pattern.Problem(problem) => report(2, problem.message)
+      edit_lines.TypeProblem(problem) => report(2, problem.message)
       io.Error(error) => report(3, "{error}")
       Damaged(damage) => report(4, "the store is damaged: {damage.problem}")
     }
@@ -93,6 +96,7 @@ fn run(command: Command) {
   match command {
     :create(folder, options) => warn_unless_copied(store.create(folder.path(), options.depth))
     :edit(folder, file) => edit_store(folder.path(), file?.path())
+    :retype(folder, from, to) => retype(folder.path(), from, to)
     :query(folder, types) => print_lines(matches(folder.path(), types))
     :find(folder, steps, options) => print_found(folder.path(), steps, options)
     :groups(folder, options) => print_lines(group_lines(folder.path(), options.level))
@@ -138,6 +142,11 @@ fn read_edits(file: Path?) -> List<(Int, Edit)> {
   edits
 }
 
+fn retype(folder: Path, from: Text, to: Text) {
+  edit_lines.check_type(to)
+  if store.retype(folder, from, to) is some(committed) { warn_unless_copied(committed) }
+}
+
 fn matches(folder: Path, types: Types) -> List<Text> {
   var opened = store.open_to_read(folder)
   query.run(edit opened, types)
@@ -153,7 +162,7 @@ fn print_found(folder: Path, steps: [Text], options: FindOptions) {
   }
 
   (unknown, found) = run_search(folder, search, options.routes)
-  for kind in unknown { _ = report(0, "warning: no element has the type \"{kind}\"") }
+  for kind in unknown { _ = report(0, "warning: {no_element_has(kind)}") }
   match found {
     :names(names) => print_lines(names)
     :routes(routed) => print_routes(routed)
@@ -195,6 +204,8 @@ fn census_lines(folder: Path) -> List<Text> {
   lines.push("pages: {census.pages.total} ({census.pages.free} free)")
   lines
 }
+
+fn no_element_has(kind: Str) -> Text { "no element has the type \"{kind}\"" }
 
 fn warn_unless_copied(committed: Committed) {
   if committed is :only_journaled(error) {
