@@ -359,6 +359,8 @@ test "each kind of failure has its exit code" with scenarios {
     scenarios.write_file("db/pages", "not a store")
     expect run_command("query db form") == failure(4, "the store is damaged: page 0 is missing")
     expect run_command("find db form") == failure(4, "the store is damaged: page 0 is missing")
+    expect run_command("retype db form menu")
+      == failure(4, "the store is damaged: page 0 is missing")
   })
 }
 
@@ -401,19 +403,30 @@ test "whatever fails, an edit is saved whole or not at all" with scenarios {
   })
 }
 
+test "whatever fails, a retype is saved whole or not at all" with scenarios {
+  set_time_limit(120s)
+  to = each("menu", "dialog", "'unlabeled button'")
+  with_site(() => {
+    expect run_command("edit db", input: long_buttons("search-form", 8)) == CommandResult {}
+    check_all_or_nothing("retype db form {to}", reads: state_commands)
+  })
+}
+
 test "whatever fails, a store is made whole or not at all" with scenarios {
   scenarios.run(main, autostart: false, () => {
     check_all_or_nothing("create db", reads: ["check db"])
   })
 }
 
-table Concurrent | arguments: Str | input: Str {
-  unlink         | "edit db"      | "unlink login login-form\nlink home login-form"
-  link           | "edit db"      | "link login search-form\nlink login login-form"
-  remove         | "edit db"      | "remove login"
-  query          | dialog_query   | ""
-  find           | page_search    | ""
-  create         | "create new"   | ""
+table Concurrent | arguments: Str           | input: Str {
+  unlink         | "edit db"                | "unlink login login-form\nlink home login-form"
+  link           | "edit db"                | "link login search-form\nlink login login-form"
+  remove         | "edit db"                | "remove login"
+  rename         | "retype db dialog modal" | ""
+  merge          | "retype db dialog form"  | ""
+  query          | dialog_query             | ""
+  find           | page_search              | ""
+  create         | "create new"             | ""
 }
 
 test "two commands at once act as if one ran after the other" (
@@ -431,12 +444,40 @@ test "two commands at once act as if one ran after the other" (
   )
 }
 
+test "a retype never brings back an element that's removed at the same time" with scenarios {
+  to = each("modal", "form")
+  with_site(() => {
+    expect run_command("edit db", input: "put promo dialog") == CommandResult {}
+    check_concurrent(
+      "retype db dialog {to}",
+      "edit db",
+      reads: state_commands,
+      second_input: "remove login",
+    )
+  })
+}
+
 // Saves an edit that there's room to journal, but not to copy into the pages.
 fn leave_in_journal(store: Str, edits: Str) {
   expect run_command("edit {store}", input: long_buttons("search-form", 30)) == CommandResult {}
   scenarios.main_host().edit_disk(disk => { disk.max_file_size = 7 * 4096 })
   expect run_command("edit {store}", input: edits).stderr.contains("saved in the journal")
   scenarios.main_host().edit_disk(disk => { disk.max_file_size = 1 << 30 })
+}
+
+test "a retype that can't be copied into the pages is saved, with the journal before it"
+    with scenarios {
+  with_site(() => {
+    leave_in_journal("db", "put late form")
+    scenarios.main_host().edit_disk(disk => { disk.max_file_size = 7 * 4096 })
+    answer = run_command("retype db form menu")
+    expect answer.exit_code == 0 and answer.stderr.contains("saved in the journal")
+
+    scenarios.main_host().edit_disk(disk => { disk.max_file_size = 1 << 30 })
+    expect run_command("retype db menu panel") == CommandResult {}
+    expect not io.exists("db/journal") and run_command("check db").exit_code == 0
+    expect run_command("query db panel").stdout == "late\nlogin-form\nsearch-form\n"
+  })
 }
 
 // Keeps `db` as `moved`, and puts `spare` in its place, as a restore from a backup would.
@@ -459,7 +500,8 @@ fn outcome_with_spare(scene: fn() -> CommandResult) -> List<CommandResult> {
 
 test "a command acts on just one store, whenever another takes its place" with scenarios {
   set_time_limit(120s)
-  command = each("edit db late.txt", "query db form", "find db --avoid menu form")
+  command =
+    each("edit db late.txt", "retype db dialog form", "query db form", "find db --avoid menu form")
   with_site(() => {
     scenarios.write_file("late.txt", "put late form")
     on_first = outcome_with_spare(() => {
@@ -509,6 +551,27 @@ test "a damaged page is reported, or makes no difference to the answer" (positio
     expect run_command("check db").exit_code == 4
     expect_right_or_reported(dialog_query, CommandResult { stdout: "close\n" })
     expect_right_or_reported(page_search, CommandResult { stdout: "home\n" })
+  })
+}
+
+test "a retype reports a damaged page and writes nothing, or doesn't need that page"
+    with scenarios {
+  to = each("menu", "form")
+  with_site(() => {
+    expect run_command("edit db", input: long_buttons("search-form", 8)) == CommandResult {}
+    (command, sound) = ("retype db 'unlabeled button' {to}", read_pages())
+    expect run_command(command) == CommandResult {}
+    right = run_command("groups db")
+
+    for at in 100..sound.size by 4096 {
+      var pages = copy sound
+      pages[at] ^= 1
+      scenarios.write_file("db/pages", pages)
+      answer = run_command(command)
+      expect answer == CommandResult {} or (answer.exit_code == 4 and read_pages() == pages)
+      expect run_command("check db").exit_code == 4
+      expect_right_or_reported("groups db", right)
+    }
   })
 }
 
@@ -631,5 +694,17 @@ test "a store that an earlier build saved can be read and edited" with scenarios
     expect run_command("edit db", input: Change.rejoin.edits) == CommandResult {}
     expect run_command(dialog_query) == CommandResult { stdout: "close\ngo\n" }
     expect run_command("check db").exit_code == 0
+  })
+}
+
+test "a store that an earlier build saved can be retyped" with scenarios {
+  (_, pages) = saved_stores[each(0..saved_stores.size)]
+  command = "retype db dialog {each("modal", "page")}"
+  with_site(() => {
+    expect run_command(command) == CommandResult {}
+    fresh = state_commands.map(read => run_command(read))
+    scenarios.write_file("db/pages", pages)
+    expect run_command(command) == CommandResult {}
+    expect state_commands.map(read => run_command(read)) == fresh
   })
 }
