@@ -91,7 +91,14 @@ pub fn retype(edit tables: Tables, group: Group, kind: Text) -> Changes {
     return Changes {}
   }
 
-  merge_types(edit tables, group, other)
+  if groups.size(edit tables, group) <= groups.size(edit tables, other) {
+    return merge_types(edit tables, group, other)
+  }
+
+  // It's quicker to move the others here, which frees their type for this group.
+  changes = merge_types(edit tables, other, group)
+  groups.redefine(edit tables, group, wanted)
+  changes
 }
 
 // Moves all the members of one group of level 0 to another. Above that level, their signatures and

@@ -130,6 +130,16 @@ test "a type that's in use rejoins groups at every level" {
   for level in 0..=u16(2) { expect shown(level) == "b1 b2 | d1 d2 | f1 f2" }
 }
 
+test "when two types become one, the more common one's elements stay in place" {
+  create_two_dialogs()
+  commit([:put("m", "modal")])
+  before = ["d1", "f1", "b1"].map(name => groups_of(name))
+  (from, to) = each(("dialog", "modal"), ("modal", "dialog"))
+  expect retype("store", from, to) is some(:copied)
+  expect ["d1", "f1", "b1"].map(name => groups_of(name)) == before
+  expect groups_of("m") == groups_of("d1")
+}
+
 test "removing every element leaves no rows behind" {
   create_two_dialogs()
   commit(["f1", "d1", "b1", "b2", "f2", "d2"].map(name => Edit.remove(name)))
