@@ -275,6 +275,10 @@ pub fn leave(edit tables: Tables, level: Level, group: Group, elements: [Element
       }
   }
 
+  claim if succeeds and tables.reads_agree and tables.rows.summary.size(group) == 0 {
+    not tables.rows.summary.signatures.has(group)
+  }
+
   for at, element in elements {
     invariant if tables.reads_agree {
       old tables.reads_agree

@@ -143,6 +143,9 @@ fn read_edits(file: Path?) -> List<(Int, Edit)> {
 }
 
 fn retype(folder: Path, from: Text, to: Text) {
+  claim before page_file.open(_, _) { edit_lines.check_type(kind: to) returned _ }
+  claim if succeeds { store.retype returned _ }
+
   edit_lines.check_type(to)
   if store.retype(folder, from, to) is some(committed) { warn_unless_copied(committed) }
 }

@@ -8,8 +8,8 @@ part proofs/regroup
 
 import ./graph { Element }
 import ./groups
-import ./rows { Rows, Summary }
-import ./rules { describes, is_exact, is_orderly, is_settled, type_of }
+import ./rows { Rows, Summary, size_is_zero_when_empty }
+import ./rules { describes, is_exact, is_orderly, is_retyped, is_settled, type_of }
 import ./signature { Group, Level, Signature }
 import ./tables { Tables }
 
@@ -84,29 +84,64 @@ pub spec fn has_new_types(rows: Rows, before: Rows, changes: Changes) -> Bool {
 
 // Gives all the members of a group of level 0 another type, and returns what that leaves for
 // `regroup`. Only this group's signature spells the type, so a fresh one leaves nothing.
-pub fn retype(edit tables: Tables, group: Group, kind: Text) -> Changes {
+pub fn retype(edit tables: Tables, group: Group, kind: Text, depth: ProofOnly<Level>) -> Changes {
+  proved require if tables.reads_agree {
+    is_exact(tables.rows, depth)
+      and tables.rows.summary.signatures.get(group) is some(:of_type(name))
+      and name != kind
+  }
+
+  claim if succeeds and tables.reads_agree {
+    old tables.reads_agree
+      and tables.rows.only_summary_changed(old tables.rows)
+      and result.types.is_empty()
+      and result.are_all(tables.rows, depth)
+      and (old tables.rows.summary).signatures.get(group) is some(:of_type(name))
+      and is_retyped(tables.rows, old tables.rows, name, kind)
+  }
+
   wanted = Signature.of_type(kind)
   other = groups.find(edit tables, wanted) else {
     groups.redefine(edit tables, group, wanted)
+    proof if tables.reads_agree {
+      retype_is_noted(tables.rows, old tables.rows, depth, Changes {})
+    }
+
     return Changes {}
   }
 
-  if groups.size(edit tables, group) <= groups.size(edit tables, other) {
-    return merge_types(edit tables, group, other)
+  // The smaller group's members move. If that's the other group, it frees the type for this one.
+  is_larger = groups.size(edit tables, group) > groups.size(edit tables, other)
+  (dropped, kept) = if is_larger { (other, group) } else { (group, other) }
+  changes = merge_types(edit tables, dropped, kept)
+  if is_larger { groups.redefine(edit tables, group, wanted) }
+  proof if tables.reads_agree {
+    retype_is_noted(tables.rows, old tables.rows, depth, changes)
   }
 
-  // It's quicker to move the others here, which frees their type for this group.
-  changes = merge_types(edit tables, other, group)
-  groups.redefine(edit tables, group, wanted)
   changes
 }
 
 // Moves all the members of one group of level 0 to another. Above that level, their signatures and
 // their children's still name the group that's gone.
 fn merge_types(edit tables: Tables, dropped: Group, kept: Group) -> Changes {
+  proved require if tables.reads_agree {
+    graph.is_sound(tables.rows)
+      and groups.is_sound(tables.rows)
+      and dropped != kept
+      and tables.rows.summary.level_of(dropped) == 0
+      and tables.rows.summary.level_of(kept) == 0
+  }
+
+  claim if succeeds and tables.reads_agree {
+    old tables.reads_agree and has_merged(tables.rows, old tables.rows, dropped, kept, result)
+  }
+
   moved = graph.in_order(groups.members(edit tables, dropped))
   groups.leave(edit tables, 0, dropped, moved)
+  proof size_is_zero_when_empty(tables.rows.summary, dropped)
   groups.join(edit tables, 0, kept, moved)
+  proof if tables.reads_agree { graph.is_unaffected(tables.rows, old tables.rows) }
   Changes { relinked: Set.of(with_children(edit tables, copy moved, moved)) }
 }
 

@@ -12,6 +12,19 @@ pub spec fn type_of(rows: Rows, element: Element) -> Text? {
   if rows.summary.signature_at(0, element) is some(:of_type(name)) { name } else { none }
 }
 
+// The elements that had the type `from` have the type `to`. Every other type, and every name and
+// link, is as it was.
+pub spec fn is_retyped(rows: Rows, before: Rows, from: Text, to: Text) -> Bool {
+  every element: Element {
+    had = type_of(before, element)
+    type_of(rows, element) == (if had == from { some(to) } else { had })
+      and rows.name(element) == before.name(element)
+      and every child: Element {
+        rows.has_link(element, child) == before.has_link(element, child)
+      }
+  }
+}
+
 // A walk of the full graph along a path of types can end at this element.
 pub spec fn is_reached(rows: Rows, path: [Text], element: Element) -> Bool {
   decreases path.size

@@ -7,7 +7,7 @@ import ./page_file { Access, Committed }
 import ./pager
 import ./regroup { Changes }
 import ./rows { Rows, no_rows }
-import ./rules { is_exact }
+import ./rules { is_exact, is_retyped }
 import ./signature { Level }
 import ./tables { Tables }
 import ./tree { Tree }
@@ -247,14 +247,37 @@ fn Batch.remove(edit self, name: Text) {
 pub data UnknownType { name: Text }
 
 // Gives every element of the type `from` the type `to`, in a batch of its own. If they're the same,
-// it saves nothing and returns none.
-pub fn retype(folder: Path, from: Text, to: Text) -> Committed? {
-  var batch = begin(folder)
+// it saves nothing and returns none. `saved` is as for `begin`.
+pub fn retype(
+  folder: Path,
+  from: Text,
+  to: Text,
+  saved: ProofOnly<Rows> = no_rows(),
+) -> Committed? {
+  proved require every depth: Level {
+    if saved.depth() == depth { is_exact(saved, depth) }
+  }
+
+  // It's one commit, which isn't made if the types are the same or the old one is unknown.
+  claim page_file.PageFile.commit.calls.size <= 1
+  claim if from == to or fails UnknownType(_) { page_file.PageFile.commit never called }
+  claim if succeeds and from != to { page_file.PageFile.commit returned _ }
+
+  // What's saved differs from what was there in just those types, and has exactly the right groups.
+  claim before Tables.commit(committed) {
+    if committed.reads_agree {
+      is_retyped(committed.rows, saved, from, to) and every depth: Level {
+        if saved.depth() == depth { is_exact(committed.rows, depth) }
+      }
+    }
+  }
+
+  var batch = begin(folder, saved)
   edit tables = batch.store.tables
   group = groups.find(edit tables, :of_type(from)) else fail UnknownType { name: from }
   if from == to { return none }
 
-  batch.changes = regroup.retype(edit tables, group, to)
+  batch.changes = regroup.retype(edit tables, group, to, proof_only(batch.store.depth))
   batch.commit()
 }
 

@@ -194,6 +194,77 @@ proof fn level_is_done(
   }
 }
 
+// One group of level 0 is gone, and its members are in another. The changes name just them and
+// their children.
+spec fn has_merged(
+  rows: Rows,
+  before: Rows,
+  dropped: Group,
+  kept: Group,
+  changes: Changes,
+) -> Bool {
+  groups.is_sound(rows)
+    and rows.only_summary_changed(before)
+    and (every group: Group {
+      rows.summary.signatures.get(group)
+        == if group == dropped { none } else { before.summary.signatures.get(group) }
+    })
+    and (every level: Level {
+      every element: Element {
+        was_in = before.summary.group_of(level, element)
+        rows.summary.group_of(level, element) == if was_in == dropped { some(kept) } else { was_in }
+      }
+    })
+    and changes.types.is_empty()
+    and every element: Element {
+      changes.relinked.has(element)
+        == (before.summary.group_of(0, element) == dropped or any parent: Element {
+          before.has_link(parent, element) and before.summary.group_of(0, parent) == dropped
+        })
+    }
+}
+
+// Changes at level 0 leave all settled but the elements that moved there, and their children.
+proof fn retype_is_noted(rows: Rows, before: Rows, depth: Level, changes: Changes) {
+  require is_exact(before, depth), groups.is_sound(rows), rows.only_summary_changed(before)
+  require every level: Level {
+    every element: Element {
+      level == 0 or rows.summary.is_untouched(before.summary, level, element)
+    }
+  }
+
+  require every element: Element {
+    (rows.summary.group_of(0, element) is not none) == before.has_element(element)
+      and if changes.has(element) { before.has_element(element) }
+  }
+
+  require every element: Element {
+    if rows.summary.group_of(0, element) != before.summary.group_of(0, element) {
+      changes.relinked.has(element) and every child: Element {
+        if before.has_link(element, child) { changes.relinked.has(child) }
+      }
+    }
+  }
+
+  claim changes.are_all(rows, depth)
+
+  graph.is_unaffected(rows, before)
+  prove every level: Level {
+    every element: Element {
+      if level <= depth
+          and rows.has_element(element)
+          and not (level > 0 and changes.relinked.has(element)) {
+        is_settled(rows, level, element)
+      }
+    }
+  } by {
+    if level > 0 and rows.summary.signature_at(level, element) is some(its) {
+      prove describes(before, level, element, its)
+      still_describes(rows, before, level, element, its)
+    }
+  }
+}
+
 // Adding an element or changing a link leaves the others settled.
 pub proof fn edits_are_noted(
   rows: Rows,
