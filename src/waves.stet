@@ -179,6 +179,8 @@ pub fn routes(site: Site, steps: [Step<Group>], towards: End) -> Routes {
   while not flood.wave.is_empty() {
     // It has the end of every walk so far, and its wave has those that take this many elements.
     invariant flood.is_orderly(site, steps) and flood.has_all_within(site, steps, length)
+
+    // Each place in the wave has a trail that leads back along such a walk.
     invariant point_back(trails) and are_arriving(site, steps, flood.wave, trails, length)
 
     // Each end that an earlier wave reached has a shortest route.
@@ -192,13 +194,10 @@ pub fn routes(site: Site, steps: [Step<Group>], towards: End) -> Routes {
     record(edit flood.wave, edit trails, towards)
     proof recording_keeps_order(site, steps, flood, unsorted, length)
     proof have_all_arrived(site, steps, flood.wave, trails, unsorted.wave, earlier, length)
-    proof best_stay_best(site, steps, trails, earlier, best)
     note_ends(edit best, flood.wave, steps.size - 1)
-    prove are_best(site, steps, trails, best)
 
     spec before = flood
     flood.advance(site, steps)
-    proof stays_orderly(site, steps, flood, before)
     proof stays_nearest(site, steps, flood, before, trails, length)
     spec length += 1
   }

@@ -321,7 +321,6 @@ proof fn walk_is_a_route(
   (places, route) = (walk.places, route_of(search, loaded, walk))
   size = places.size
   prove every i in 0..size { waves.is_open(loaded, steps, places[i]) }
-  prove are_alike(search, loaded, walk, route)
 
   prove every i in 1..size {
     rows.has_link(route.parts[i - 1].element, route.parts[i].element)

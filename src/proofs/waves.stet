@@ -272,17 +272,6 @@ proof fn have_all_arrived(
   claim have_arrived(site, steps, wave, trails, length)
 }
 
-proof fn best_stay_best(
-  site: Site,
-  steps: [Step<Group>],
-  trails: [Trail],
-  earlier: [Trail],
-  best: [Size?],
-) {
-  require are_best(site, steps, earlier, best), earlier.is_prefix_of(trails)
-  claim are_best(site, steps, trails, best)
-}
-
 // A place that's new lies beyond every walk of this length, so one more node is the least it takes.
 proof fn next_is_shortest(
   site: Site,
