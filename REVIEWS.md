@@ -42,3 +42,54 @@ These can still hurt, and behave as NOTES.md's settled questions say:
 - With `pages` at mode 600, the journal had mode 644.
 
 Names that were made to collide weren't tried again.
+
+## 2027-01-09, at b2512e3 (a second look, where the first didn't)
+
+**One small bug was found.** It loses no data, and rule 5 of NOTES.md still holds.
+
+### Bug: a later query goes ahead of a waiting edit, if another query was waiting before that edit
+
+    surroundings create db
+    seq 1000000 | sed 's/.*/put e& div/' > big
+    surroundings edit db big & sleep 1                    # has the store for several seconds
+    surroundings query db form > /dev/null & sleep 1      # waits
+    echo 'put late form' | surroundings edit db & sleep 1 # waits
+    surroundings query db form
+
+- **The right answer:** the last query prints `late`. It began a second after the small edit, and
+  NOTES.md says "An edit waits for the commands that have the store, and later ones wait for the
+  edit." Its only exception is the order among edits.
+- **What it did:** it printed nothing, in 10 tries of 10, and `late` was saved afterwards. Without
+  the first query, it printed `late` in 8 of 8.
+- With `retype db div form` in place of the small edit, the last query listed none of the million.
+  With `check` in place of the last query, the edit waited 6 s more, for a command that came after
+  it. Eight loops of queries delayed it by only 1 s, so they still don't keep it out.
+
+### What was tried, on the built program
+- About 2,600 runs of `create`, `edit`, `retype`, `query` and `find`, with and without a journal left
+  over, with an error or a kill injected at each file system call in turn. Each left the store as it
+  was before or after, and an empty edit then cleared any journal or stray file. The only panics, 27,
+  were at startup, when the check that the standard streams are open was made to keep failing, which
+  a disk can't cause.
+- Denied permissions on `pages`, the journal, the folder and its parent. A read-only store answered
+  queries, and each denied command exited with 3 and left a store that passed `check`.
+- Every Unicode character from `!` up, in a name and a type, through `edit`, `groups` and `find`.
+  UTF-16, Latin-1, NULs, non-blocking pipes, and a terminal that hung up in mid-batch, which saved
+  nothing. Paths with `..`, `/./` and links, and types such as `x,y`, `-1`, `--` and `help`.
+- 300,000 distinct types made into one, then all removed, refilled and crawled again; 1,000 elements
+  all linked to each other; 12,000 alternatives in a step; 50,000 `--avoid`s; and a chain at depth
+  1,000. No command took over 11 s, `check` passed, and freed pages were used again.
+
+Real power cuts weren't tried, though the calls that sync the files are in the right order. The
+settled gaps weren't tried again.
+
+### For the owner to decide
+- **A stream of edits can keep a query waiting for over a minute.** Four loops each linked and
+  unlinked a footer with a million parents, at about 0.9 s an edit. A query that takes a few
+  milliseconds usually waited 2 s, but once 83 s, while 94 edits finished. With eight loops, one
+  edit waited 244 s. NOTES.md promises no order here, so it isn't counted as a bug. Should commands
+  be served in the order that they came?
+- **After 10 s of waiting, a command advises ending the one that has the store.** A query during a
+  healthy load of two million elements printed "waiting for the lock on db: end the run that has
+  it", and then advice about WASI. It went on to succeed, but a user who obeyed would throw away a
+  colleague's load. README.md doesn't mention the message.
