@@ -31,6 +31,10 @@ SPEC.md is a brief, so these were decided here. The owner has accepted each answ
   LF would catch only some of those, and refuse files that lack one.
 - **Should the journal be as private as the pages?** It gets the usual permissions of a new file,
   even after a `chmod` of `pages`. So restrict the folder.
+- **Should a `retype` to a type that's in use warn?** No. It merges the two types without a warning.
+- **What if a type is spelled `-h` or `--help`?** Before any `--`, either prints the help and exits
+  with 0, even in a type's place.
+- **May a very long `query` be far slower than the same `find`?** Yes, and README.md says so.
 
 ## Rules that must always hold
 1. A query lists exactly the elements that a walk of the whole graph would find, however long the

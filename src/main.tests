@@ -245,6 +245,30 @@ test "retype takes its types as written" with scenarios {
   })
 }
 
+test "a type that looks like a request for help goes after two dashes" with scenarios {
+  scenarios.run(main, autostart: false, () => {
+    edits = "put login dialog\nput signin form\nput search form\nput close unlabeled\n"
+      + "link login signin\nlink login close\n"
+    expect run_command("create db --depth 1") == CommandResult {}
+    expect run_command("edit db", input: edits) == CommandResult {}
+    expect run_command("edit db", input: "put late form\nlink late nobody\n")
+      == failure(1, "line 2: no element is named nobody")
+
+    for flag in ["-h", "--help"] {
+      help = run_command("retype db form {flag}")
+      expect help.exit_code == 0 and help == run_command("retype --help")
+    }
+
+    expect run_command("retype db -- form --help") == CommandResult {}
+    expect run_command("query db -- --help") == CommandResult { stdout: "search\nsignin\n" }
+    expect run_command("retype db -- --help unlabeled") == CommandResult {}
+    expect run_command("groups db")
+      == CommandResult { stdout: "unlabeled\tclose signin\ndialog\tlogin\nunlabeled\tsearch\n" }
+    expect run_command("find db --routes dialog ... unlabeled")
+      == CommandResult { stdout: "close\tlogin close\nsignin\tlogin signin\n" }
+  })
+}
+
 test "a wrong new type is refused before the store is opened" with scenarios {
   scenarios.run(main, autostart: false, () => {
     expect run_command("retype db form ''") == failure(2, "a type can't be empty")
