@@ -3,7 +3,7 @@ import io
 import random
 import sim
 import server/scenarios {
-  CommandResult, check_all_or_nothing, check_concurrent, run_command, start_command,
+  CommandResult, HostProcess, check_all_or_nothing, check_concurrent, run_command, start_command,
 }
 
 const site = """
@@ -730,5 +730,27 @@ test "a store that an earlier build saved can be retyped" with scenarios {
     scenarios.write_file("db/pages", pages)
     expect run_command(command) == CommandResult {}
     expect state_commands.map(read => run_command(read)) == fresh
+  })
+}
+
+// Holds the store `db`, as a long command does, until the result is dropped.
+fn hold_store(access: page_file.Access) -> page_file.PageFile { page_file.open("db", access) }
+
+fn outcome(process: HostProcess) -> CommandResult {
+  exit_code = process.wait_for_exit(1m) else panic("the command never got its turn")
+  CommandResult { exit_code, stdout: process.stdout(), stderr: process.stderr() }
+}
+
+fn waiting_line(store: Str) -> Text {
+  "surroundings: waiting for another command to finish with {store}\n"
+}
+
+test "a query that waits for a long edit says so, and gives no advice" with scenarios {
+  with_site(() => {
+    load = hold_store(:write)
+    query_process = start_command("query db dialog")
+    scenarios.wait(11s)
+    _ = take load
+    expect outcome(query_process) == CommandResult { stdout: "login\n", stderr: waiting_line("db") }
   })
 }
