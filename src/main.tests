@@ -754,3 +754,43 @@ test "a query that waits for a long edit says so, and gives no advice" with scen
     expect outcome(query_process) == CommandResult { stdout: "login\n", stderr: waiting_line("db") }
   })
 }
+
+// Each of these is followed by a store.
+table Waiter | verb: Str | operands: Str {
+  create     | "create"  | ""
+  edit       | "edit"    | "site.txt"
+  retype     | "retype"  | "dialog dialog"
+  query      | "query"   | "dialog"
+  find       | "find"    | "page ... form"
+  groups     | "groups"  | ""
+  check      | "check"   | ""
+}
+
+type Seconds = Int where 0 <= it <= 15
+
+test "a wait only adds one line, once it has lasted 10 s in all" (
+  waiter: Waiter,
+  behind_waiter: Seconds,
+  behind_holder: Seconds,
+  spelling: u8,
+) with scenarios {
+  typed = ["db", "db/", "./db", "db/./", "/here/./db"][spelling % 5]
+  command = "{waiter.verb} {typed} {waiter.operands}"
+  with_site(() => {
+    expect run_command("edit db site.txt") == CommandResult {}
+    alone = run_command(command)
+
+    load = hold_store(:write)
+    earlier = start_command("edit db site.txt")
+    scenarios.wait(1s)
+    process = start_command(command)
+    scenarios.wait(1s * behind_waiter)
+    earlier.signal(:kill)
+    scenarios.wait(1s * behind_holder + 500ms)
+    notice = if behind_waiter + behind_holder >= 10 { waiting_line(typed) } else { "" }
+    expect process.stderr() == notice
+
+    _ = take load
+    expect outcome(process) == CommandResult { ..alone, stderr: notice + alone.stderr }
+  })
+}
