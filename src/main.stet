@@ -10,6 +10,7 @@ import ./pattern { Search }
 import ./query
 import ./signature { Level }
 import ./store { Edit, OpenError }
+import ./turns { Onlooker }
 import ./verify
 import ./pager
 
@@ -46,6 +47,22 @@ CreateOptions is cli.Cli { depth as "--depth LINKS" }
 FindOptions is cli.Cli { avoid as "--avoid TYPE" }
 GroupsOptions is cli.Cli { level as "--level LINKS" }
 
+fn Command.store(self) -> read cli.File {
+  match self {
+    :create(folder, _) | :edit(folder, _) | :retype(folder, _, _) | :query(folder, _) => folder
+    :find(folder, _, _) | :groups(folder, _) | :check(folder) => folder
+  }
+}
+
+// The store is as it was typed, which its Path may not be.
+type WaitNotice { store: Text }
+
+WaitNotice is Onlooker {
+  fn note_long_wait(self) {
+    _ = report(0, "waiting for another command to finish with {@store}")
+  }
+}
+
 // A request that's wrong, and has changed nothing.
 data Refused { message: Text }
 
@@ -73,7 +90,9 @@ claim never uses page_file.PageFile.read except [
 
 fn main() -> u8 {
   command = cli.read<Command>("surroundings") catch e { return cli.report(e) }
-  run(command) catch failure {
+  {
+    with Onlooker = WaitNotice { store: command.store().text() } { run(command) }
+  } catch failure {
     return match failure {
       Refused(refused) => report(1, refused.message)
       store.UnknownType(unknown) => report(1, no_element_has(unknown.name))

@@ -9,6 +9,7 @@ part proofs/page_file
 import crc
 import io
 import ./damage { damaged }
+import ./turns
 
 pub type PageNumber = u32
 
@@ -45,7 +46,7 @@ pub fn open(path: Path, access: Access) -> PageFile {
     after io.Folder.lock(_, _, _) returned _ { was_opened(result.file) }
   }
 
-  claim before io.Folder.lock(_, _, _) { not io.Folder.lock called }
+  claim before io.Folder.lock(_, _, _) { not io.Folder.lock returned _ }
   claim never uses files except [
     io.File.lock,
     io.Folder.lock,
@@ -91,10 +92,10 @@ spec fn was_opened(pages: io.File?) -> Bool {
 // lock on the pages while they wait for it, and a writer's keeps later readers out.
 fn wait_for_turn(folder: io.Folder, access: Access) -> io.Lock {
   gate = open_pages(folder, access)
-  if gate is some(file) { file.lock(shared: access is :read) }
-  lock = folder.lock(shared: access is :read)
-  _ = take gate
-  lock
+  turns.keep_trying(() => {
+    if gate is some(file) { file.lock(wait: 0s, shared: access is :read) }
+    folder.lock(wait: 0s, shared: access is :read)
+  })
 }
 
 fn open_pages(folder: io.Folder, access: Access) -> io.File? {
