@@ -794,3 +794,23 @@ test "a wait only adds one line, once it has lasted 10 s in all" (
     expect outcome(process) == CommandResult { ..alone, stderr: notice + alone.stderr }
   })
 }
+
+// Starts a command, and gives it a second to join the line.
+fn arrive(command: Str, input: Str = "") -> HostProcess {
+  process = start_command(command, piped_input: input.bytes)
+  scenarios.wait(1s)
+  process
+}
+
+test "a later query doesn't pass a waiting edit" with scenarios {
+  first = each("query db form", "edit db site.txt")
+  change = each("edit db", "retype db dialog menu")
+  with_site(() => {
+    load = hold_store(:write)
+    earlier = [arrive(first), arrive(change, "put login menu")]
+    last = arrive("query db menu")
+    _ = take load
+    expect outcome(last) == CommandResult { stdout: "login\n" }
+    expect earlier.all(process => outcome(process).exit_code == 0)
+  })
+}

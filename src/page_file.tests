@@ -156,3 +156,13 @@ test "how long anyone waits depends on the writers, and not on how many read" (s
     }
   }
 }
+
+test "eight busy writers keep nobody waiting for more than a round of their turns" {
+  create_two_pages()
+  visits = tasks.map_index(9, i => {
+    List.filled_by(10, _ => visit(if i < 8 { :write } else { :read }, 500ms))
+  })
+
+  expect visits.flat_map(own => own).map(one => one.waited).max() is some(longest)
+    and longest < 8 * 550ms
+}
