@@ -814,3 +814,43 @@ test "a later query doesn't pass a waiting edit" with scenarios {
     expect earlier.all(process => outcome(process).exit_code == 0)
   })
 }
+
+type Request = put | retype | query | find
+
+// Each comes with whether it's killed.
+type Requests = List<(Request, Bool)> where it.size <= 8
+
+// Each change gives `login` a type of its own, so it only has its effect in its own place.
+test "commands take effect in the order that they came, whichever are killed as they wait" (
+  requests: Requests,
+) with scenarios {
+  with_site(() => {
+    load = hold_store(each(:read, :write))
+    var killed: List<HostProcess> = [arrive("edit db", "remove login")]
+    var waiting = List<(HostProcess, Text)>(), kind = "dialog"
+    for n, (request, is_killed) in requests {
+      (process, answer) = match request {
+        :put => (arrive("edit db", "put login t{n}"), "")
+        :retype => (arrive("retype db {kind} t{n}"), "")
+        :query => (arrive("query db {kind}"), "login\n")
+        :find => (arrive("find db --starts {kind} form"), "login\n")
+      }
+
+      if is_killed {
+        killed.push(process)
+      } else {
+        waiting.push((process, answer))
+        if request is :put | :retype { kind = "t{n}" }
+      }
+    }
+
+    for process in reverse killed { process.signal(:kill) }
+    _ = take load
+    for (process, answer) in waiting {
+      ended = outcome(process)
+      expect ended.exit_code == 0 and ended.stdout == answer
+    }
+
+    expect run_command("query db {kind}") == CommandResult { stdout: "login\n" }
+  })
+}

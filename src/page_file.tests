@@ -166,3 +166,26 @@ test "eight busy writers keep nobody waiting for more than a round of their turn
   expect visits.flat_map(own => own).map(one => one.waited).max() is some(longest)
     and longest < 8 * 550ms
 }
+
+// Each has a gap after the arrival before it, and a length of stay.
+type Plans = List<(Access, u8, u8)> where it.size <= 12
+
+test "a turn comes as soon as the earlier ones that it can't share with have ended" (plans: Plans) {
+  create_two_pages()
+  var arrivals = List<Duration>()
+  for (_, gap, _) in plans { arrivals.push((arrivals.last() else 0s) + 501ms + 2ms * gap) }
+  visits = tasks.map_index(plans.size, i => {
+    (access, _, stay) = plans[i]
+    _ = tasks.sleep(arrivals[i])
+    visit(access, 20ms * stay)
+  })
+
+  for i, one in visits {
+    var due = one.entered - one.waited
+    for earlier in visits[..i] {
+      if one.access is :write or earlier.access is :write { due = max(due, earlier.left) }
+    }
+
+    expect due <= one.entered <= due + 20ms
+  }
+}
