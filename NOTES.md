@@ -54,6 +54,8 @@ SPEC.md is a brief, so these were decided here. The owner has accepted each answ
 9. A command uses only pages that it opened after its turn came.
 10. A `retype` changes only the elements that had the type OLD, and only in their type. Every name
     and link stays as it was.
+11. No command passes an earlier edit, and no edit passes any command, unless they joined the line
+    within half a second of each other.
 
 ## Other rules
 - Names and types are UTF-8 of any length, without control characters or marks that change the
@@ -77,8 +79,10 @@ SPEC.md is a brief, so these were decided here. The owner has accepted each answ
   writes nothing, so it doesn't finish a journal or give an older store its ledger.
 - The depth is from 0 to 65,535. It only affects speed and size, and never an answer of `query` or
   `find`.
-- An edit waits for the commands that have the store, and later ones wait for the edit. So a stream
-  of queries can't keep it out. Several edits that are waiting go in no particular order.
+- `create` waits in line as an edit does. A command that may not open `pages` exits with 3 without
+  joining the line.
+- A command of an earlier build has no place in line, so it may go before or after those that wait.
+  It still never runs beside an edit.
 - A command stays with the store that it opened. If the folder is moved, it finishes there, and if
   it's removed, an edit exits with 3. The files in the folder can't be symbolic links.
 - If a change is journaled but can't be copied into the pages, as on a full disk, the command warns

@@ -69,7 +69,7 @@ data Refused { message: Text }
 // Nothing but a journaled commit changes a store's contents.
 claim never uses files except [
   files.read,
-  io.File.lock,
+  Disk.lock,
   io.Folder.lock,
   io.Folder.open_to_edit,
   io.Folder.open_to_write,

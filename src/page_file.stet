@@ -26,13 +26,14 @@ const record_size = 4 + page_size
 pub type Access = read | write
 
 pub type PageFile {
-  folder: io.Folder,  // It's kept open, since its path may come to name another store.
+  // It's kept open, since it holds the place in line, and its path may come to name another store.
+  folder: io.Folder,
   lock: io.Lock,
   file: io.File?,                        // The first commit makes it, once its journal is saved.
   journaled: Map<PageNumber, List<u8>>,  // the pages of a commit that may not be in `file` yet
 }
 
-// Waits until no writer has the store open, and for a writer, until no reader has either.
+// Waits for the writers that came earlier to close the store, and a writer for the readers too.
 pub fn open(path: Path, access: Access) -> PageFile {
   // The journal isn't read until the store is locked, and a writer's lock isn't shared.
   claim before read_journal(_) { io.Folder.lock returned _ }
@@ -40,7 +41,8 @@ pub fn open(path: Path, access: Access) -> PageFile {
   claim if access is :read { io.Folder.open_to_write never called }
 
   // The pages may have been replaced during the wait. So the file that's kept was opened after it,
-  // or found to be missing after it, and the one that was opened before it is only ever locked.
+  // or found to be missing after it, and the one that was opened before it is never read or
+  // written.
   claim if succeeds { io.Folder.lock returned _ }
   claim if succeeds {
     after io.Folder.lock(_, _, _) returned _ { was_opened(result.file) }
@@ -48,7 +50,8 @@ pub fn open(path: Path, access: Access) -> PageFile {
 
   claim before io.Folder.lock(_, _, _) { not io.Folder.lock returned _ }
   claim never uses files except [
-    io.File.lock,
+    Disk.is_locked,
+    Disk.lock,
     io.Folder.lock,
     io.Folder.open,
     io.Folder.open_to_edit,
@@ -69,7 +72,10 @@ pub fn open(path: Path, access: Access) -> PageFile {
     :write => io.Folder.open_to_edit(path)
   }
 
-  lock = wait_for_turn(folder, access)
+  // A command that may not open the pages fails at once, and holds nobody up.
+  _ = open_pages(folder, access)
+
+  lock = turns.wait(folder, access is :read)
   file = open_pages(folder, access)
   journaled = read_journal(folder)
   PageFile { folder, lock, file, journaled }
@@ -86,16 +92,6 @@ spec fn was_opened(pages: io.File?) -> Bool {
     io.Folder.open failed io.Error { reason: :missing, .. }
       or io.Folder.open_to_write failed io.Error { reason: :missing, .. }
   }
-}
-
-// Readers who overlap would never leave the folder's lock free for a writer. So everyone holds a
-// lock on the pages while they wait for it, and a writer's keeps later readers out.
-fn wait_for_turn(folder: io.Folder, access: Access) -> io.Lock {
-  gate = open_pages(folder, access)
-  turns.keep_trying(() => {
-    if gate is some(file) { file.lock(wait: 0s, shared: access is :read) }
-    folder.lock(wait: 0s, shared: access is :read)
-  })
 }
 
 fn open_pages(folder: io.Folder, access: Access) -> io.File? {
