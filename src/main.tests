@@ -1,4 +1,5 @@
 // These tests run the real main on a simulated machine.
+import file_details
 import io
 import random
 import sim
@@ -852,5 +853,58 @@ test "commands take effect in the order that they came, whichever are killed as 
     }
 
     expect run_command("query db {kind}") == CommandResult { stdout: "login\n" }
+  })
+}
+
+test "a user who may only read the store keeps a place in line, and can't edit" with scenarios {
+  with_site(() => {
+    load = hold_store(:write)
+    earlier = arrive("edit db", "put m1 menu")
+    file_details.chmod("db/pages", 0o444)
+    file_details.chmod("db", 0o555)
+    reader = arrive("query db menu")
+    expect run_command("edit db site.txt") == failure(3, "\"db/pages\": access is denied")
+
+    file_details.chmod("db", 0o755)
+    file_details.chmod("db/pages", 0o644)
+    later = arrive("edit db", "put m2 menu")
+    _ = take load
+    expect outcome(reader) == CommandResult { stdout: "m1\n" }
+    expect [earlier, later].all(process => outcome(process) == CommandResult {})
+
+    file_details.chmod("db/pages", 0o444)
+    file_details.chmod("db", 0o555)
+    expect run_command("query db menu") == CommandResult { stdout: "m1\nm2\n" }
+  })
+}
+
+test "an edit that's still reading its input holds nobody up" with scenarios {
+  with_site(() => {
+    process = start_command("edit db")
+    process.type_text("put nav menu\n")
+    scenarios.wait(20s)
+    expect run_command("query db menu") == CommandResult {}
+    process.close_input()
+    expect outcome(process) == CommandResult {}
+  })
+}
+
+test "an edit that's killed at any point holds nobody up" with scenarios {
+  with_site(() => {
+    var operation = 0, was_paused = true
+    while was_paused {
+      operation += 1
+      (_, killer) = sim.pause_at_file_operation(
+        operation,
+        1m,
+        () => run_command("edit db site.txt"),
+        caller => sim.kill(caller),
+      )
+
+      was_paused = killer is not none
+      expect outcome(start_command("retype db form form")) == CommandResult {}
+    }
+
+    expect operation > 10
   })
 }
