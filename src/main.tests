@@ -3,6 +3,7 @@ import file_details
 import io
 import random
 import sim
+import unix
 import server/scenarios {
   CommandResult, HostProcess, check_all_or_nothing, check_concurrent, run_command, start_command,
 }
@@ -906,5 +907,17 @@ test "an edit that's killed at any point holds nobody up" with scenarios {
     }
 
     expect operation > 10
+  })
+}
+
+fn details(name: Str) -> unix.Metadata {
+  file_details.metadata("db/{name}", follow: false) else panic("the file is there")
+}
+
+test "the journal of a private store is private" with scenarios {
+  with_site(() => {
+    file_details.chmod("db/pages", 0o600)
+    leave_in_journal("db", "put secret form")
+    expect details("journal").mode == 0o600
   })
 }
