@@ -921,3 +921,63 @@ test "the journal of a private store is private" with scenarios {
     expect details("journal").mode == 0o600
   })
 }
+
+// What an earlier command left: a journal may be beside the pages, or all there is of a new store.
+type Leftover = nothing | journal | only_journal
+
+type Mode = Int where 0 <= it <= 0o777
+
+test "at no moment has a file that an edit writes a permission that the store lacked" (
+  mode: Mode,
+  umask: Mode,
+) with scenarios {
+  set_time_limit(120s)
+  (leftover, command) = (each(Leftover.all), each("edit db site.txt", "retype db form menu"))
+  with_site(() => {
+    pages = read_pages()
+    scenarios.main_host().edit_disk(disk => { disk.ignores_modes = true })
+
+    var operation = 0, was_paused = true
+    while was_paused {
+      operation += 1
+      scenarios.main_host().edit_disk(disk => { disk.default_umask = 0o022 })
+      io.remove_tree("db")
+      io.make_folders("db")
+      if leftover is not :nothing { io.save("db/journal", journal_of(pages)) }
+      if leftover is not :only_journal { io.save("db/pages", pages) }
+      file_details.chmod(if leftover is :only_journal { "db/journal" } else { "db/pages" }, mode)
+
+      scenarios.main_host().edit_disk(disk => { disk.default_umask = umask })
+      earlier = io.list_names("db").map(name => details(name))
+      (answer, paused) = sim.pause_at_file_operation(
+        operation,
+        1m,
+        () => run_command(command),
+        _ => expect_new_files_have(mode & ~umask & 0o666, earlier),
+      )
+
+      expect answer == CommandResult {}
+      expect_new_files_have(mode & ~umask & 0o666, earlier)
+      was_paused = paused is not none
+    }
+
+    expect operation > 10
+  })
+}
+
+fn journal_of(pages: [u8]) -> List<u8> {
+  count = pages.size / 4096
+  var journal = concat([u32(count).le_bytes()])
+  for n in 0..count {
+    journal.append(concat([u32(n).le_bytes(), pages[n * 4096..][..4096]]))
+  }
+
+  journal
+}
+
+fn expect_new_files_have(mode: Int, earlier: [unix.Metadata]) {
+  for name in io.list_names("db") {
+    file = details(name)
+    expect earlier.any(other => other.is_same_file(file)) or file.mode == mode
+  }
+}
