@@ -29,8 +29,6 @@ SPEC.md is a brief, so these were decided here. The owner has accepted each answ
 - **Should a batch have to mark its end?** It doesn't. If the program that writes to the pipe dies,
   what it sent is saved, and a last line cut to `put b unlabeled` gives that type. Requiring a final
   LF would catch only some of those, and refuse files that lack one.
-- **Should the journal be as private as the pages?** It gets the usual permissions of a new file,
-  even after a `chmod` of `pages`. So restrict the folder.
 - **Should a `retype` to a type that's in use warn?** No. It merges the two types without a warning.
 - **What if a type is spelled `-h` or `--help`?** Before any `--`, either prints the help and exits
   with 0, even in a type's place.
@@ -56,6 +54,8 @@ SPEC.md is a brief, so these were decided here. The owner has accepted each answ
     and link stays as it was.
 11. No command passes an earlier edit, and no edit passes any command, unless they joined the line
     within half a second of each other.
+12. An edit never gives the store's contents wider permissions than `pages` has, or than it had when
+    the edit's turn came, even for a moment.
 
 ## Other rules
 - Names and types are UTF-8 of any length, without control characters or marks that change the
@@ -85,6 +85,12 @@ SPEC.md is a brief, so these were decided here. The owner has accepted each answ
   It still never runs beside an edit.
 - A command stays with the store that it opened. If the folder is moved, it finishes there, and if
   it's removed, an edit exits with 3. The files in the folder can't be symbolic links.
+- If a `create` was cut short before it made `pages`, the journal's permissions stand in for theirs.
+  The edit that finishes the store gives those to `pages`, less the umask.
+- Anyone who may write `pages` and the folder, and read a journal that was left, may replace it.
+- If `pages` has an access list (an ACL), the journal gets that list. If the list or the mode changes
+  during the edit, the journal may be its owner's alone. If only the folder has a list for new files,
+  the journal gives its group, and the users on that list, no more than everyone else.
 - If a change is journaled but can't be copied into the pages, as on a full disk, the command warns
   and exits with 0. The change is saved, and the next edit, even an empty one, finishes it.
 - An empty `pages` with no journal is a damaged store, and `create` won't replace it. An earlier

@@ -9,6 +9,7 @@ part proofs/page_file
 import crc
 import io
 import ./damage { damaged }
+import ./permissions { Permissions }
 import ./turns
 
 pub type PageNumber = u32
@@ -31,6 +32,7 @@ pub type PageFile {
   lock: io.Lock,
   file: io.File?,                        // The first commit makes it, once its journal is saved.
   journaled: Map<PageNumber, List<u8>>,  // the pages of a commit that may not be in `file` yet
+  allowed: Permissions,                  // the store's, when the turn came
 }
 
 // Waits for the writers that came earlier to close the store, and a writer for the readers too.
@@ -52,6 +54,7 @@ pub fn open(path: Path, access: Access) -> PageFile {
   claim never uses files except [
     Disk.is_locked,
     Disk.lock,
+    permissions.of,
     io.Folder.lock,
     io.Folder.open,
     io.Folder.open_to_edit,
@@ -77,8 +80,19 @@ pub fn open(path: Path, access: Access) -> PageFile {
 
   lock = turns.wait(folder, access is :read)
   file = open_pages(folder, access)
+  allowed = store_permissions(folder, file)
   journaled = read_journal(folder)
-  PageFile { folder, lock, file, journaled }
+  PageFile { folder, lock, file, journaled, allowed }
+}
+
+// Until a store has its pages, its journal is the file that says who may use it.
+fn store_permissions(folder: io.Folder, pages: io.File?) -> Permissions {
+  if pages is some(file) { return permissions.of(file, folder) }
+  journal = folder.open("journal") catch io.Error { reason: :missing, .. } {
+    return permissions.usual()
+  }
+
+  permissions.of(journal, folder)
 }
 
 // This is what came of an attempt to open the pages.
@@ -154,17 +168,16 @@ pub type Committed = copied | only_journaled(io.Error)
 // If it fails, the commit has either taken effect in full or not at all.
 pub fn PageFile.commit(take self, take bodies: Map<PageNumber, List<u8>>) -> Committed {
   // Success means that the journal reached the disk, and no page is touched until it has.
-  claim if succeeds { io.Folder.save_with(durable: true) returned _ }
-  claim before io.File.write_at(_, _, _) { io.Folder.save_with(durable: true) returned _ }
-  claim before io.File.resize(_, _) { io.Folder.save_with(durable: true) returned _ }
+  claim if succeeds { Permissions.save returned _ }
+  claim before io.File.write_at(_, _, _) { Permissions.save returned _ }
+  claim before cut_journaled_tail(_, _) { Permissions.save returned _ }
+  claim never uses io.File.resize except [Permissions.save, cut_journaled_tail]
 
   // The file isn't made before then either, so one that's empty and has no journal is damaged.
-  claim before io.Folder.open_to_write(_, _, _, _, _) {
-    io.Folder.save_with(durable: true) returned _
-  }
+  claim before io.Folder.open_to_write(_, _, _, _, _) { Permissions.save returned _ }
 
   // The journal holds the new pages and those of any journal that it replaces, and no others.
-  claim before save_journal(_, saved) {
+  claim before save_journal(_, saved, _) {
     every number: PageNumber {
       if (old bodies).get(number) is some(body) {
         saved.get(number) is some(page) and is_sealed(number, body, page)
@@ -177,13 +190,13 @@ pub fn PageFile.commit(take self, take bodies: Map<PageNumber, List<u8>>) -> Com
   // Nothing is written but the journal's pages, each in its place, and all of them before the sync.
   claim save_journal.calls.size <= 1
   claim before io.File.write_at(_, at, page) {
-    any save_journal(_, saved) returned _ {
+    any save_journal(_, saved, _) returned _ {
       any number, journaled in saved { at == Int(number) * page_size and page == journaled }
     }
   }
 
   claim before io.File.sync(_) {
-    every save_journal(_, saved) returned _ {
+    every save_journal(_, saved, _) returned _ {
       every number, page in saved { is_written(number, page) }
     }
   }
@@ -197,9 +210,11 @@ pub fn PageFile.commit(take self, take bodies: Map<PageNumber, List<u8>>) -> Com
   is_recovering = not pages.is_empty()
   for number, body in take bodies { pages[number] = seal(number, body) }
 
-  save_journal(@folder, pages)
+  // The store may have been made more private during the turn.
+  allowed = @allowed.common(store_permissions(@folder, @file))
+  save_journal(@folder, pages, allowed)
   {
-    file = take @file else @folder.open_to_write("pages")
+    file = take @file else allowed.create(@folder, "pages")
     if is_recovering { cut_journaled_tail(file, pages) }
     numbers = pages.keys().sorted()
     for at, number in numbers {
@@ -281,8 +296,8 @@ fn is_intact(number: PageNumber, page: [u8]) -> Bool {
   page.load_le32(0) == checksum(number, page[checksum_size..])
 }
 
-fn save_journal(folder: io.Folder, pages: Map<PageNumber, List<u8>>) {
-  folder.save_with("journal", add => encode_journal(pages, add))
+fn save_journal(folder: io.Folder, pages: Map<PageNumber, List<u8>>, allowed: Permissions) {
+  allowed.save(folder, "journal", add => encode_journal(pages, add))
 }
 
 fn encode_journal<E>(pages: Map<PageNumber, List<u8>>, add: fn([u8]) fails E) {

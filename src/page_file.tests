@@ -1,6 +1,8 @@
+import file_details
 import random
 import system { FakeDisk }
 import tasks
+import unix
 import ./damage { Damaged }
 
 with Fs, Disk, FileInfo, FileControl = FakeDisk.new()
@@ -188,4 +190,43 @@ test "a turn comes as soon as the earlier ones that it can't share with have end
 
     expect due <= one.entered <= due + 20ms
   }
+}
+
+fn journal_details() -> unix.Metadata {
+  file_details.metadata("store/journal", follow: false) else panic("a journal was left")
+}
+
+test "a journal allows only what the pages did both when the turn came and at the commit" {
+  create_two_pages()
+  (first, second) = each((0o600, 0o644), (0o644, 0o600), (0o640, 0o604))
+  file_details.chmod("store/pages", first)
+  file = open("store", :write)
+  file_details.chmod("store/pages", second)
+  Fs.max_file_size = 2 * page_size
+  expect file.commit(Map.of_pairs([(2, [])])) is :only_journaled(_)
+  expect journal_details().mode == 0o600
+}
+
+test "a new journal doesn't take the pages' owners, and one that replaces another keeps its" {
+  create_two_pages()
+  file_details.chown("store/pages", 5, 6)
+  Fs.max_file_size = count_size + 2 * record_size
+  expect fill([2], 2) is :only_journaled(_)
+  expect journal_details().user == Fs.user and journal_details().group == Fs.group
+
+  file_details.chown("store/journal", 7, 8)
+  expect fill([2], 3) is :only_journaled(_)
+  expect journal_details().user == 7 and journal_details().group == 8
+}
+
+test "a journal that can't be saved leaves no file, and one that's read-only is replaced" {
+  leave_a_journal()
+  file_details.chmod("store/journal", 0o444)
+  Fs.max_file_size = record_size
+  expect fill([0], 3) fails io.Error { reason: :too_large, .. }
+  expect io.list_names("store") == ["journal", "pages"]
+
+  Fs.max_file_size = 1 << 30
+  Fs.can_sync_folders = each(true, false)
+  expect fill([0], 3) is :copied and contents() == [3, 2, 2]
 }

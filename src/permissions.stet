@@ -1,0 +1,113 @@
+// Making files that are no more open than the store whose contents they hold.
+import file_changes
+import file_details
+import io
+import system
+import unix
+
+type Mode = Int where 0 <= it <= 0o777
+
+// If a file has an access list (an ACL), the group's part of its mode isn't what its group may do,
+// but the most that anyone on the list may. So that part is only safe along with the list.
+pub type Permissions { mode: Mode, access_list: List<u8>? = none }
+
+const access_list_name = "system.posix_acl_access"
+const default_list_name = "system.posix_acl_default"
+
+// Those of any new file.
+pub fn usual() -> Permissions { Permissions { mode: 0o666 } }
+
+// Returns what a new file in the folder may allow, if it's to hold what `file` does.
+pub fn of(file: io.File, folder: io.Folder) -> Permissions {
+  mode = file_details.metadata_of(file).mode & 0o666
+  access_list = attribute(file.handle, access_list_name) catch reason { fail file.error(reason) }
+  inherited = attribute(folder.handle, default_list_name) catch reason {
+    fail folder.error("", reason)
+  }
+
+  // A new file gets the folder's list, whose users `file` only gives what everyone else has.
+  if access_list is none and inherited is not none {
+    return Permissions { mode: mode & (0o606 | ((mode & 0o006) << 3)) }
+  }
+
+  Permissions { mode, access_list }
+}
+
+fn attribute(file: system.OpenFile, name: Str) -> List<u8>? {
+  match FileInfo.get_attribute(file, name) {
+    :ok(value) => value
+    :failed(:missing | :unsupported) => none
+    :failed(reason) => fail reason
+  }
+}
+
+// Returns permissions that allow nothing unless both of these do.
+pub fn Permissions.common(self, other: Permissions) -> Permissions {
+  if self == other { self } else { Permissions { mode: @first_mode() & other.first_mode() } }
+}
+
+// The mode that a file is created with, before it has any access list.
+fn Permissions.first_mode(self) -> Mode {
+  if @access_list is none { @mode } else { @mode & 0o600 }
+}
+
+fn Permissions.give_access_list(self, file: io.File) {
+  if @access_list is some(list)
+      and FileControl.set_attribute(file.handle, access_list_name, list) is :failed(reason) {
+    fail file.error(reason)
+  }
+}
+
+// Creates a file, and opens it to write. Its name is durable.
+pub fn Permissions.create(self, folder: io.Folder, name: Str) -> io.File {
+  file = folder.open_to_write(name, mode: @first_mode())
+  @give_access_list(file)
+  file
+}
+
+// Saves a file whole and durably, as `io.Folder.save_with` does. That would keep the permissions of
+// a file that it replaces, however wide, and can't give a mode of 0.
+pub fn Permissions.save(
+  self,
+  folder: io.Folder,
+  name: Str,
+  fill: fn(fn([u8]) fails io.Error) fails io.Error,
+) {
+  // The file is synced before it gets its name, and success means that the name was synced too.
+  claim before Disk.publish(_, _, _) { file_changes.Writer.sync returned _ }
+  claim if succeeds { Disk.publish returned :done }
+  claim if succeeds {
+    after Disk.publish(_, _, _) returned _ { io.Folder.sync returned _ }
+  }
+
+  draft = match take Disk.draft(folder.handle, name, :any_file, @first_mode()) {
+    :ok(handle) => io.File.of(handle, folder.name_of(name))
+    :failed(reason) => fail folder.error(name, reason)
+  }
+
+  {
+    if file_details.metadata_in(folder, name) is some(replaced) { keep_owners(draft, replaced) }
+    @give_access_list(draft)
+    file_changes.write_from(draft, 0, out => {
+      fill(piece => out.add(piece))
+      out.sync()
+    })
+
+    match Disk.publish(draft.handle, even_if_canceled: false, stays_open: false) {
+      :done => {}
+      :failed(reason) => fail draft.error(reason)
+      else => fail draft.error(:other)
+    }
+  } catch e {
+    _ = Disk.unlink(draft.handle)
+    fail e
+  }
+
+  folder.sync()
+}
+
+// Only root may keep another user's ownership, and only a member the group.
+fn keep_owners(draft: io.File, replaced: unix.Metadata) {
+  file_details.set_metadata(draft, group: replaced.group) catch io.Error { reason: :denied, .. } {}
+  file_details.set_metadata(draft, user: replaced.user) catch io.Error { reason: :denied, .. } {}
+}
