@@ -9,7 +9,7 @@ part proofs/page_file
 import crc
 import io
 import ./damage { damaged }
-import ./permissions { Permissions }
+import ./permissions { Permissions, is_within }
 import ./turns
 
 pub type PageNumber = u32
@@ -62,6 +62,8 @@ pub fn open(path: Path, access: Access) -> PageFile {
     io.Folder.open_to_write,
     io.Folder.read,
   ]
+
+  claim before permissions.of(_, _) { io.Folder.lock returned _ }
 
   // Only a commit makes the file.
   claim before io.Folder.open_to_write(_, _, create, _, _) { not create }
@@ -175,6 +177,12 @@ pub fn PageFile.commit(take self, take bodies: Map<PageNumber, List<u8>>) -> Com
 
   // The file isn't made before then either, so one that's empty and has no journal is damaged.
   claim before io.Folder.open_to_write(_, _, _, _, _) { Permissions.save returned _ }
+
+  // No file is made with a permission that the store lacked when the turn came.
+  claim before Permissions.save(given) { is_within(given.mode, old @allowed.mode) }
+  claim before Permissions.create(given) { is_within(given.mode, old @allowed.mode) }
+  claim never uses Disk.draft except [Permissions.save]
+  claim never uses io.Folder.open_to_write except [Permissions.create]
 
   // The journal holds the new pages and those of any journal that it replaces, and no others.
   claim before save_journal(_, saved, _) {

@@ -9,7 +9,9 @@ type Mode = Int where 0 <= it <= 0o777
 
 // If a file has an access list (an ACL), the group's part of its mode isn't what its group may do,
 // but the most that anyone on the list may. So that part is only safe along with the list.
-pub type Permissions { mode: Mode, access_list: List<u8>? = none }
+pub type Permissions { pub readonly mode: Mode, access_list: List<u8>? = none }
+
+pub spec fn is_within(mode: Mode, limit: Mode) -> Bool { (mode & limit) == mode }
 
 const access_list_name = "system.posix_acl_access"
 const default_list_name = "system.posix_acl_default"
@@ -19,6 +21,12 @@ pub fn usual() -> Permissions { Permissions { mode: 0o666 } }
 
 // Returns what a new file in the folder may allow, if it's to hold what `file` does.
 pub fn of(file: io.File, folder: io.Folder) -> Permissions {
+  claim if succeeds {
+    any file_details.metadata_of<io.File>(asked) returned details {
+      identical(asked, file) and is_within(result.mode, details.mode & 0o777)
+    }
+  }
+
   mode = file_details.metadata_of(file).mode & 0o666
   access_list = attribute(file.handle, access_list_name) catch reason { fail file.error(reason) }
   inherited = attribute(folder.handle, default_list_name) catch reason {
@@ -43,6 +51,8 @@ fn attribute(file: system.OpenFile, name: Str) -> List<u8>? {
 
 // Returns permissions that allow nothing unless both of these do.
 pub fn Permissions.common(self, other: Permissions) -> Permissions {
+  claim is_within(result.mode, @mode) and is_within(result.mode, other.mode)
+
   if self == other { self } else { Permissions { mode: @first_mode() & other.first_mode() } }
 }
 
@@ -60,6 +70,10 @@ fn Permissions.give_access_list(self, file: io.File) {
 
 // Creates a file, and opens it to write. Its name is durable.
 pub fn Permissions.create(self, folder: io.Folder, name: Str) -> io.File {
+  claim before io.Folder.open_to_write(_, _, _, mode, _) {
+    mode is some(bits) and is_within(bits, @mode)
+  }
+
   file = folder.open_to_write(name, mode: @first_mode())
   @give_access_list(file)
   file
@@ -73,6 +87,13 @@ pub fn Permissions.save(
   name: Str,
   fill: fn(fn([u8]) fails io.Error) fails io.Error,
 ) {
+  // The file begins with no more than this mode, and inherits nothing from one that it replaces.
+  claim before Disk.draft(_, _, overwrite, mode) {
+    overwrite is :any_file and mode is some(bits) and is_within(bits, @mode)
+  }
+
+  claim before file_details.set_metadata<io.File>(_, _, mode) { mode is none }
+
   // The file is synced before it gets its name, and success means that the name was synced too.
   claim before Disk.publish(_, _, _) { file_changes.Writer.sync returned _ }
   claim if succeeds { Disk.publish returned :done }
