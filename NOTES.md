@@ -1,7 +1,10 @@
 # Notes
 
 ## Open questions
-None.
+- **Should the journal take the owner and group of `pages` after all?** The ticket says to leave
+  them, so it doesn't. But now that a journal may be private, one that's left by a killed edit of
+  root's, or of a colleague's in a folder that isn't set-group-ID, can be unreadable to the store's
+  other users. Their commands then exit with 3, until someone who can read it runs an edit.
 
 ## Settled questions
 SPEC.md is a brief, so these were decided here. The owner has accepted each answer.

@@ -45,7 +45,8 @@ Names that were made to collide weren't tried again.
 
 ## 2027-01-09, at b2512e3 (a second look, where the first didn't)
 
-**One small bug was found.** It loses no data, and rule 5 of NOTES.md still holds.
+**One small bug was found.** It loses no data, and rule 5 of NOTES.md still holds. It has since
+been fixed, and so have both of the matters for the owner.
 
 ### Bug: a later query goes ahead of a waiting edit, if another query was waiting before that edit
 
