@@ -7,7 +7,10 @@
 part proofs/page_file
 
 import crc
+import file_changes
+import file_details
 import io
+import unix
 import ./damage { damaged }
 import ./permissions { Permissions, is_within }
 import ./turns
@@ -54,7 +57,8 @@ pub fn open(path: Path, access: Access) -> PageFile {
   claim never uses files except [
     Disk.is_locked,
     Disk.lock,
-    permissions.of,
+    FileInfo.get_attribute,
+    file_details.metadata_of,
     io.Folder.lock,
     io.Folder.open,
     io.Folder.open_to_edit,
@@ -305,6 +309,9 @@ fn is_intact(number: PageNumber, page: [u8]) -> Bool {
 }
 
 fn save_journal(folder: io.Folder, pages: Map<PageNumber, List<u8>>, allowed: Permissions) {
+  // Nothing is added to it after its sync.
+  claim before file_changes.Writer.add(_, _) { not file_changes.Writer.sync called }
+
   allowed.save(folder, "journal", add => encode_journal(pages, add))
 }
 

@@ -98,7 +98,7 @@ pub fn Permissions.save(
   claim before Disk.publish(_, _, _) { file_changes.Writer.sync returned _ }
   claim if succeeds { Disk.publish returned :done }
   claim if succeeds {
-    after Disk.publish(_, _, _) returned _ { io.Folder.sync returned _ }
+    after Disk.publish(_, _, _) returned _ { io.Folder.sync(path: "") returned _ }
   }
 
   draft = match take Disk.draft(folder.handle, name, :any_file, @first_mode()) {
