@@ -318,6 +318,56 @@ test "check counts what the store holds" with scenarios {
   })
 }
 
+const edited_site = "# Two pages, each with a dialog.\r\nput /a page\r\nput /b page\r\n" + """
+  put login dialog
+  put promo dialog
+  put signin form
+  put search form
+  put ok button
+  put go link
+  put old banner
+
+  link /a login
+  link /b promo
+  link login signin
+  link promo search
+  link signin ok
+  link search go
+  link ok /a
+  link old search
+  link /b search
+  unlink /b search
+  remove old
+  put go button
+
+  """
+
+test "a file with every kind of line is loaded at the default depth" with scenarios {
+  scenarios.run(main, autostart: false, files: [("site.txt", edited_site)], () => {
+    expect run_command("create db") == CommandResult {}
+    expect run_command("edit db site.txt") == CommandResult {}
+    expect run_command("groups db --level 2") == CommandResult {
+      stdout: "page\t/a\npage\t/b\nbutton\tgo ok\ndialog\tlogin\ndialog\tpromo\nform\tsearch signin\n",
+    }
+
+    expect run_command("query db button page dialog form button")
+      == CommandResult { stdout: "ok\n" }
+
+    // Neither of these changes what `check` counts.
+    expect run_command("edit db", input: "remove go\nput ok icon\tbutton\n")
+      == failure(1, "line 2: names and types can't have control characters")
+    expect run_command("retype db button 'icon\tbutton'")
+      == failure(2, "a type can't have control characters")
+    expect run_command("check db") == CommandResult {
+      stdout: "elements: 8\nlinks: 7\ngroups at level 0: 4\ngroups at level 1: 5\n"
+        + "groups at level 2: 6\ngroups at level 3: 7\npages: 2 (0 free)\n",
+    }
+
+    scenarios.write_file("db/pages", "not a store\n")
+    expect run_command("query db form") == failure(4, "the store is damaged: page 0 is missing")
+  })
+}
+
 test "one bad line refuses the whole batch" with scenarios {
   with_site(() => {
     expect run_command("edit db", input: "remove close\n\nlink home nav\n")
