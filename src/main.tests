@@ -8,36 +8,13 @@ import server/scenarios {
   CommandResult, HostProcess, check_all_or_nothing, check_concurrent, run_command, start_command,
 }
 
-const site = """
-  # Two forms, of which one is in a dialog.
-  put home page
-  put login dialog
-  put login-form form
-  put search-form form
-  put close unlabeled button
-  put go unlabeled button
-  link home login
-  link home search-form
-  link login login-form
-  link login-form close
-  link search-form go
-  """
-
-// Runs a test's commands beside the store `db`, which holds the site.
-fn with_site(scene: fn()) {
-  scenarios.run(main, autostart: false, files: [("site.txt", site)], () => {
-    expect run_command("create db --depth 2") == CommandResult {}
-    expect run_command("edit db site.txt") == CommandResult {}
-    scene()
-  })
+import ./scenes/setup {
+  Change, dialog_query, failure, leave_in_journal, long_buttons, page_search, read_pages,
+  state_commands, warnings, with_site, with_wrapped_site,
 }
 
-fn failure(exit_code: Int, message: Str) -> CommandResult {
-  CommandResult { exit_code, stderr: "surroundings: {message}\n" }
-}
-
-const dialog_query = "query db dialog form 'unlabeled button'"
-const page_search = "find db --starts page ... dialog ... 'unlabeled button'"
+// Runs a test's commands on a simulated machine that has the program, and no files yet.
+pub fn with_program(scene: fn()) { scenarios.run(main, autostart: false, scene) }
 
 test "a query follows the edits" with scenarios {
   with_site(() => {
@@ -48,52 +25,6 @@ test "a query follows the edits" with scenarios {
     expect run_command("query db page dialog form button") == CommandResult { stdout: "close\n" }
     expect run_command("query db form dialog") == CommandResult {}
   })
-}
-
-const wrapped_site = """
-  put /shop page
-  put /home page
-  put /help page
-  put promo dialog
-  put login dialog
-  put off hidden
-  put wrap div
-  put row div
-  put signin form
-  put search form
-  put close unlabeled button
-  put go unlabeled button
-  put email unlabeled input
-  put star *
-  link /shop promo
-  link /shop search
-  link /home login
-  link /home search
-  link /help off
-  link off login
-  link promo signin
-  link login wrap
-  link wrap signin
-  link signin row
-  link signin email
-  link row close
-  link row wrap
-  link search go
-  link search star
-  """
-
-// Runs a test's commands beside a store that holds the site with wrappers, at each of some depths.
-fn with_wrapped_site(scene: fn()) {
-  depth = each(0, 1, 3)
-  scenarios.run(main, autostart: false, () => {
-    expect run_command("create db --depth {depth}") == CommandResult {}
-    expect run_command("edit db", input: wrapped_site) == CommandResult {}
-    scene()
-  })
-}
-
-fn warnings(types: [Text]) -> Text {
-  types.map(kind => "surroundings: warning: no element has the type \"{kind}\"\n").join("")
 }
 
 test "find looks through wrappers" with scenarios {
@@ -161,7 +92,7 @@ test "find names each unknown type once, even if nothing can match" with scenari
 }
 
 test "a wrong pattern is refused before the store is opened" with scenarios {
-  scenarios.run(main, autostart: false, () => {
+  with_program(() => {
     expect run_command("find db") == failure(2, "a pattern needs at least one step")
     expect run_command("find db form ''") == failure(2, "a step has an empty type")
     expect run_command(`find db 'form\'`) == failure(2, "a step ends in a lone backslash")
@@ -192,7 +123,7 @@ const misspelled_site = """
   """
 
 test "retype renames a type everywhere, and the old one is then unknown" with scenarios {
-  scenarios.run(main, autostart: false, () => {
+  with_program(() => {
     expect run_command("create db --depth 1") == CommandResult {}
     expect run_command("edit db", input: misspelled_site) == CommandResult {}
     expect run_command("retype db 'unlabelled button' 'unlabeled button'") == CommandResult {}
@@ -248,7 +179,7 @@ test "retype takes its types as written" with scenarios {
 }
 
 test "a type that looks like a request for help goes after two dashes" with scenarios {
-  scenarios.run(main, autostart: false, () => {
+  with_program(() => {
     edits = "put login dialog\nput signin form\nput search form\nput close unlabeled\n"
       + "link login signin\nlink login close\n"
     expect run_command("create db --depth 1") == CommandResult {}
@@ -272,7 +203,7 @@ test "a type that looks like a request for help goes after two dashes" with scen
 }
 
 test "a wrong new type is refused before the store is opened" with scenarios {
-  scenarios.run(main, autostart: false, () => {
+  with_program(() => {
     expect run_command("retype db form ''") == failure(2, "a type can't be empty")
     expect run_command("retype db ' a' ' a'")
       == failure(2, "a type can't begin or end with a space")
@@ -343,7 +274,8 @@ const edited_site = "# Two pages, each with a dialog.\r\nput /a page\r\nput /b p
   """
 
 test "a file with every kind of line is loaded at the default depth" with scenarios {
-  scenarios.run(main, autostart: false, files: [("site.txt", edited_site)], () => {
+  with_program(() => {
+    scenarios.write_file("site.txt", edited_site)
     expect run_command("create db") == CommandResult {}
     expect run_command("edit db site.txt") == CommandResult {}
     expect run_command("groups db --level 2") == CommandResult {
@@ -448,28 +380,6 @@ test "a reader that goes away ends the tool with 141" with scenarios {
   })
 }
 
-// Adds buttons to a form. Their long names spread the store over several pages.
-fn long_buttons(form: Str, count: Int) -> Text {
-  List
-    .filled_by(count, n => {
-      name = "{form}-{n}-{"x".repeat(600)}"
-      "put {name} unlabeled button\nlink {form} {name}\n"
-    })
-    .join("")
-}
-
-const state_commands: List<Text> = ["check db", "groups db", "groups db --level 1", dialog_query]
-
-// Edits that split groups, rejoin them, add pages and free pages.
-table Change | edits: Text {
-  split      | "unlink login login-form\nput nav menu\nlink nav search-form"
-  rejoin     | "unlink home search-form\nlink login search-form"
-  grow       | long_buttons("login-form", 8)
-  shrink     | long_buttons("search-form", 8).lines().filter_map(removal).join("\n")
-}
-
-fn removal(line: Str) -> Text? { "remove {try line.strip_prefix("link search-form ")}" }
-
 test "whatever fails, an edit is saved whole or not at all" with scenarios {
   set_time_limit(120s)
   change = each(Change.all)
@@ -489,9 +399,7 @@ test "whatever fails, a retype is saved whole or not at all" with scenarios {
 }
 
 test "whatever fails, a store is made whole or not at all" with scenarios {
-  scenarios.run(main, autostart: false, () => {
-    check_all_or_nothing("create db", reads: ["check db"])
-  })
+  with_program(() => { check_all_or_nothing("create db", reads: ["check db"]) })
 }
 
 table Concurrent | arguments: Str           | input: Str {
@@ -531,14 +439,6 @@ test "a retype never brings back an element that's removed at the same time" wit
       second_input: "remove login",
     )
   })
-}
-
-// Saves an edit that there's room to journal, but not to copy into the pages.
-fn leave_in_journal(store: Str, edits: Str) {
-  expect run_command("edit {store}", input: long_buttons("search-form", 30)) == CommandResult {}
-  scenarios.main_host().edit_disk(disk => { disk.max_file_size = 7 * 4096 })
-  expect run_command("edit {store}", input: edits).stderr.contains("saved in the journal")
-  scenarios.main_host().edit_disk(disk => { disk.max_file_size = 1 << 30 })
 }
 
 test "a retype that can't be copied into the pages is saved, with the journal before it"
@@ -681,10 +581,6 @@ test "a store that has lost any part of its pages never passes for a new one" wi
   })
 }
 
-fn read_pages() -> List<u8> {
-  scenarios.read_file_bytes("db/pages") else panic("the store was made")
-}
-
 fn buttons(count: Int, kind: Str) -> Text {
   List.filled_by(count, n => "put b{n} {kind}\n").join("")
 }
@@ -697,7 +593,7 @@ fn expect_right_or_reported(command: Str, right: CommandResult) {
 
 test "an older copy of any page is reported, or makes no difference to the answer" with scenarios {
   set_time_limit(120s)
-  scenarios.run(main, autostart: false, () => {
+  with_program(() => {
     expect run_command("create db --depth 1") == CommandResult {}
     expect run_command("edit db", input: buttons(3000, "unlabeled button")) == CommandResult {}
     older = read_pages()
