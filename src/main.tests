@@ -8,8 +8,8 @@ import server/scenarios {
   CommandResult, HostProcess, check_all_or_nothing, check_concurrent, run_command, start_command,
 }
 import ./scenes/setup {
-  Change, dialog_query, failure, leave_in_journal, long_buttons, page_search, read_pages,
-  state_commands, with_site,
+  Change, at_each_file_operation, dialog_query, failure, leave_in_journal, long_buttons,
+  page_search, read_pages, state_commands, with_site,
 }
 
 // Runs a test's commands on a simulated machine that has the program, and no files yet.
@@ -293,26 +293,17 @@ test "a command acts on just one store, whenever another takes its place" with s
 
     expect on_first != on_second and (on_first + on_second).all(answer => answer.exit_code == 0)
 
-    var operation = 0, was_paused = true
-    while was_paused {
-      operation += 1
+    attempts = at_each_file_operation((edit pause) => {
       outcome = outcome_with_spare(() => {
-        (answer, paused) = sim.pause_at_file_operation(
-          operation,
-          1m,
-          () => run_command(command),
-          _ => replace_store(),
-        )
-
-        was_paused = paused is not none
-        if not was_paused { replace_store() }
+        answer = pause.run(command, _ => replace_store())
+        if not pause.was_reached { replace_store() }
         answer
       })
 
       expect outcome == on_first or outcome == on_second
-    }
+    })
 
-    expect operation > 5
+    expect attempts > 5
   })
 }
 
@@ -484,7 +475,7 @@ test "a store that an earlier build saved can be retyped" with scenarios {
 // Holds the store `db`, as a long command does, until the result is dropped.
 fn hold_store(access: page_file.Access) -> page_file.PageFile { page_file.open("db", access) }
 
-fn outcome(process: HostProcess) -> CommandResult {
+fn result_of(process: HostProcess) -> CommandResult {
   exit_code = process.wait_for_exit(1m) else panic("the command never got its turn")
   CommandResult { exit_code, stdout: process.stdout(), stderr: process.stderr() }
 }
@@ -499,7 +490,8 @@ test "a query that waits for a long edit says so, and gives no advice" with scen
     query_process = start_command("query db dialog")
     scenarios.wait(11s)
     _ = take load
-    expect outcome(query_process) == CommandResult { stdout: "login\n", stderr: waiting_line("db") }
+    expect result_of(query_process)
+      == CommandResult { stdout: "login\n", stderr: waiting_line("db") }
   })
 }
 
@@ -539,7 +531,7 @@ test "a wait only adds one line, once it has lasted 10 s in all" (
     expect process.stderr() == notice
 
     _ = take load
-    expect outcome(process) == CommandResult { ..alone, stderr: notice + alone.stderr }
+    expect result_of(process) == CommandResult { ..alone, stderr: notice + alone.stderr }
   })
 }
 
@@ -558,8 +550,8 @@ test "a later query doesn't pass a waiting edit" with scenarios {
     earlier = [arrive(first), arrive(change, "put login menu")]
     last = arrive("query db menu")
     _ = take load
-    expect outcome(last) == CommandResult { stdout: "login\n" }
-    expect earlier.all(process => outcome(process).exit_code == 0)
+    expect result_of(last) == CommandResult { stdout: "login\n" }
+    expect earlier.all(process => result_of(process).exit_code == 0)
   })
 }
 
@@ -595,7 +587,7 @@ test "commands take effect in the order that they came, whichever are killed as 
     for process in reverse killed { process.signal(:kill) }
     _ = take load
     for (process, answer) in waiting {
-      ended = outcome(process)
+      ended = result_of(process)
       expect ended.exit_code == 0 and ended.stdout == answer
     }
 
@@ -616,8 +608,8 @@ test "a user who may only read the store keeps a place in line, and can't edit" 
     file_details.chmod("db/pages", 0o644)
     later = arrive("edit db", "put m2 menu")
     _ = take load
-    expect outcome(reader) == CommandResult { stdout: "m1\n" }
-    expect [earlier, later].all(process => outcome(process) == CommandResult {})
+    expect result_of(reader) == CommandResult { stdout: "m1\n" }
+    expect [earlier, later].all(process => result_of(process) == CommandResult {})
 
     file_details.chmod("db/pages", 0o444)
     file_details.chmod("db", 0o555)
@@ -632,27 +624,18 @@ test "an edit that's still reading its input holds nobody up" with scenarios {
     scenarios.wait(20s)
     expect run_command("query db menu") == CommandResult {}
     process.close_input()
-    expect outcome(process) == CommandResult {}
+    expect result_of(process) == CommandResult {}
   })
 }
 
 test "an edit that's killed at any point holds nobody up" with scenarios {
   with_site(() => {
-    var operation = 0, was_paused = true
-    while was_paused {
-      operation += 1
-      (_, killer) = sim.pause_at_file_operation(
-        operation,
-        1m,
-        () => run_command("edit db site.txt"),
-        caller => sim.kill(caller),
-      )
+    attempts = at_each_file_operation((edit pause) => {
+      _ = pause.run("edit db site.txt", process => sim.kill(process))
+      expect result_of(start_command("retype db form form")) == CommandResult {}
+    })
 
-      was_paused = killer is not none
-      expect outcome(start_command("retype db form form")) == CommandResult {}
-    }
-
-    expect operation > 10
+    expect attempts > 10
   })
 }
 
@@ -683,9 +666,7 @@ test "at no moment has a file that an edit writes a permission that the store la
     pages = read_pages()
     scenarios.main_host().edit_disk(disk => { disk.ignores_modes = true })
 
-    var operation = 0, was_paused = true
-    while was_paused {
-      operation += 1
+    attempts = at_each_file_operation((edit pause) => {
       scenarios.main_host().edit_disk(disk => { disk.default_umask = 0o022 })
       io.remove_tree("db")
       io.make_folders("db")
@@ -695,19 +676,12 @@ test "at no moment has a file that an edit writes a permission that the store la
 
       scenarios.main_host().edit_disk(disk => { disk.default_umask = umask })
       earlier = io.list_names("db").map(name => details(name))
-      (answer, paused) = sim.pause_at_file_operation(
-        operation,
-        1m,
-        () => run_command(command),
-        _ => expect_new_files_have(mode & ~umask & 0o666, earlier),
-      )
-
+      answer = pause.run(command, _ => expect_new_files_have(mode & ~umask & 0o666, earlier))
       expect answer == CommandResult {}
       expect_new_files_have(mode & ~umask & 0o666, earlier)
-      was_paused = paused is not none
-    }
+    })
 
-    expect operation > 10
+    expect attempts > 10
   })
 }
 

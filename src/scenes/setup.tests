@@ -1,4 +1,5 @@
 // The sites, commands and helpers that the tests of the whole program share.
+import sim
 import server/scenarios { CommandResult, run_command }
 import ../main { with_program }
 
@@ -117,4 +118,26 @@ pub fn leave_in_journal(store: Str, edits: Str) {
   scenarios.main_host().edit_disk(disk => { disk.max_file_size = 7 * 4096 })
   expect run_command("edit {store}", input: edits).stderr.contains("saved in the journal")
   scenarios.main_host().edit_disk(disk => { disk.max_file_size = 1 << 30 })
+}
+
+// A place to stop a command: just before its file operation of this number.
+pub type Pause { operation: Int, pub readonly was_reached: Bool = false }
+
+// Runs a command, and calls `meanwhile` with its process during the pause, if it gets that far.
+pub fn Pause.run(edit self, command: Str, meanwhile: concurrent fn(Int)) -> CommandResult {
+  (answer, paused) =
+    sim.pause_at_file_operation(@operation, 1m, () => run_command(command), meanwhile)
+  @was_reached = paused is not none
+  answer
+}
+
+// Calls `attempt` with one pause after another, until its command ends without reaching the pause.
+// Returns the number of attempts.
+pub fn at_each_file_operation(attempt: fn(edit Pause)) -> Int {
+  var pause = Pause { operation: 1 }
+  loop {
+    attempt(edit pause)
+    if not pause.was_reached { return pause.operation }
+    pause = Pause { operation: pause.operation + 1 }
+  }
 }
