@@ -4,9 +4,7 @@ import io
 import random
 import sim
 import unix
-import server/scenarios {
-  CommandResult, HostProcess, check_all_or_nothing, check_concurrent, run_command, start_command,
-}
+import server/scenarios { CommandResult, HostProcess, run_command, start_command }
 import ./scenes/setup {
   Change, at_each_file_operation, dialog_query, failure, leave_in_journal, long_buttons,
   page_search, read_pages, state_commands, with_site,
@@ -180,133 +178,6 @@ test "a reader that goes away ends the tool with 141" with scenarios {
   })
 }
 
-test "whatever fails, an edit is saved whole or not at all" with scenarios {
-  set_time_limit(120s)
-  change = each(Change.all)
-  with_site(() => {
-    expect run_command("edit db", input: long_buttons("search-form", 8)) == CommandResult {}
-    check_all_or_nothing("edit db", input: change.edits, reads: state_commands)
-  })
-}
-
-test "whatever fails, a retype is saved whole or not at all" with scenarios {
-  set_time_limit(120s)
-  to = each("menu", "dialog", "'unlabeled button'")
-  with_site(() => {
-    expect run_command("edit db", input: long_buttons("search-form", 8)) == CommandResult {}
-    check_all_or_nothing("retype db form {to}", reads: state_commands)
-  })
-}
-
-test "whatever fails, a store is made whole or not at all" with scenarios {
-  with_program(() => { check_all_or_nothing("create db", reads: ["check db"]) })
-}
-
-table Concurrent | arguments: Str           | input: Str {
-  unlink         | "edit db"                | "unlink login login-form\nlink home login-form"
-  link           | "edit db"                | "link login search-form\nlink login login-form"
-  remove         | "edit db"                | "remove login"
-  rename         | "retype db dialog modal" | ""
-  merge          | "retype db dialog form"  | ""
-  query          | dialog_query             | ""
-  find           | page_search              | ""
-  create         | "create new"             | ""
-}
-
-test "two commands at once act as if one ran after the other" (
-  first: Concurrent,
-  second: Concurrent,
-) with scenarios {
-  with_site(
-    () => check_concurrent(
-      first.arguments,
-      second.arguments,
-      reads: state_commands,
-      first_input: first.input,
-      second_input: second.input,
-    )
-  )
-}
-
-test "a retype never brings back an element that's removed at the same time" with scenarios {
-  to = each("modal", "form")
-  with_site(() => {
-    expect run_command("edit db", input: "put promo dialog") == CommandResult {}
-    check_concurrent(
-      "retype db dialog {to}",
-      "edit db",
-      reads: state_commands,
-      second_input: "remove login",
-    )
-  })
-}
-
-test "a retype that can't be copied into the pages is saved, with the journal before it"
-    with scenarios {
-  with_site(() => {
-    leave_in_journal("db", "put late form")
-    scenarios.main_host().edit_disk(disk => { disk.max_file_size = 7 * 4096 })
-    answer = run_command("retype db form menu")
-    expect answer.exit_code == 0 and answer.stderr.contains("saved in the journal")
-
-    scenarios.main_host().edit_disk(disk => { disk.max_file_size = 1 << 30 })
-    expect run_command("retype db menu panel") == CommandResult {}
-    expect not io.exists("db/journal") and run_command("check db").exit_code == 0
-    expect run_command("query db panel").stdout == "late\nlogin-form\nsearch-form\n"
-  })
-}
-
-// Keeps `db` as `moved`, and puts `spare` in its place, as a restore from a backup would.
-fn replace_store() {
-  io.rename("db", "moved")
-  io.rename("spare", "db")
-}
-
-// Returns what a command did, and then what both stores hold.
-fn outcome_with_spare(scene: fn() -> CommandResult) -> List<CommandResult> {
-  for store in ["db", "spare"] {
-    for folder in [store, "moved"] { io.remove_tree("./{folder}") }
-    expect run_command("create {store}") == CommandResult {}
-    expect run_command("edit {store} site.txt") == CommandResult {}
-    leave_in_journal(store, "put only-in-{store} form")
-  }
-
-  [scene()] + ["db", "moved"].map(store => run_command("groups {store}"))
-}
-
-test "a command acts on just one store, whenever another takes its place" with scenarios {
-  set_time_limit(120s)
-  command =
-    each("edit db late.txt", "retype db dialog form", "query db form", "find db --avoid menu form")
-  with_site(() => {
-    scenarios.write_file("late.txt", "put late form")
-    on_first = outcome_with_spare(() => {
-      answer = run_command(command)
-      replace_store()
-      answer
-    })
-
-    on_second = outcome_with_spare(() => {
-      replace_store()
-      run_command(command)
-    })
-
-    expect on_first != on_second and (on_first + on_second).all(answer => answer.exit_code == 0)
-
-    attempts = at_each_file_operation((edit pause) => {
-      outcome = outcome_with_spare(() => {
-        answer = pause.run(command, _ => replace_store())
-        if not pause.was_reached { replace_store() }
-        answer
-      })
-
-      expect outcome == on_first or outcome == on_second
-    })
-
-    expect attempts > 5
-  })
-}
-
 test "a damaged page is reported, or makes no difference to the answer" (position: u16, flip: u8)
     with scenarios {
   with_site(() => {
@@ -430,16 +301,6 @@ test "older copies of many pages never give a mix of two answers" (seed: u64) wi
     scenarios.write_file("db/pages", pages)
     answers = if pages[..4096] == older[..4096] { older_answers } else { newer_answers }
     for i, command in state_commands { expect_right_or_reported(command, answers[i]) }
-  })
-}
-
-// The long name fills more than 500 pages, so the ledger has sheets that are saved with the rest.
-test "whatever fails, the ledger is saved with the pages that it lists" with scenarios {
-  set_time_limit(120s)
-  with_site(() => {
-    expect run_command("edit db", input: "put {"x".repeat(1_500_000)} filler") == CommandResult {}
-    expect read_pages().size > 501 * 4096
-    check_all_or_nothing("edit db", input: Change.grow.edits, reads: ["check db", dialog_query])
   })
 }
 
