@@ -1,7 +1,5 @@
 import file_details
-import random
 import system { FakeDisk }
-import tasks
 import unix
 import ./damage { Damaged }
 
@@ -27,7 +25,7 @@ fn contents() -> List<u8> {
   }
 }
 
-fn create_two_pages() {
+pub fn create_two_pages() {
   io.make_folders("store")
   expect fill([0, 1], 1) is :copied
 }
@@ -107,89 +105,6 @@ test "a journal that's changed or cut short is reported" {
   }
 
   expect open("store", :read) fails Damaged { .. }
-}
-
-data Visit { access: Access, waited: Duration, entered: MonotonicTime, left: MonotonicTime }
-
-// Has the store open for a while.
-fn visit(access: Access, stay: Duration) -> Visit {
-  arrived = Clock.monotonic()
-  file = open("store", access)
-  entered = Clock.monotonic()
-  _ = tasks.sleep(stay)
-  left = Clock.monotonic()
-  _ = take file
-  Visit { access, waited: entered - arrived, entered, left }
-}
-
-test "a writer isn't kept out by two readers who take turns" {
-  create_two_pages()
-  _ = tasks.map([0s, 1s, 1.5s], delay => {
-    _ = tasks.sleep(delay)
-    if delay == 1.5s {
-      expect visit(:write, 0s).waited < 2.5s
-    } else {
-      for _ in 0..30 { _ = visit(:read, 2s) }
-    }
-  })
-}
-
-test "how long anyone waits depends on the writers, and not on how many read" (seed: u64) {
-  create_two_pages()
-  var rng = random.new(seed)
-  (writers, readers) = (rng.below(4), rng.below(6))
-  plans = List.filled_by(writers + readers, _ => {
-    (Duration.from_ms(rng.below(3000)), Duration.from_ms(500 + rng.below(500)))
-  })
-
-  visits = tasks
-    .map_index(plans.size, i => {
-      (delay, stay) = plans[i]
-      _ = tasks.sleep(delay)
-      if i < writers { [visit(:write, stay)] } else { List.filled_by(20, _ => visit(:read, stay)) }
-    })
-    .flat_map(own => own)
-
-  for one in visits {
-    // Each writer may take a second for the readers before it, and a second for itself.
-    expect one.waited <= 2.2s * writers + 100ms
-    if one.access is :write {
-      expect visits.count(other => other.entered < one.left and one.entered < other.left) == 1
-    }
-  }
-}
-
-test "eight busy writers keep nobody waiting for more than a round of their turns" {
-  create_two_pages()
-  visits = tasks.map_index(9, i => {
-    List.filled_by(10, _ => visit(if i < 8 { :write } else { :read }, 500ms))
-  })
-
-  expect visits.flat_map(own => own).map(one => one.waited).max() is some(longest)
-    and longest < 8 * 550ms
-}
-
-// Each has a gap after the arrival before it, and a length of stay.
-type Plans = List<(Access, u8, u8)> where it.size <= 12
-
-test "a turn comes as soon as the earlier ones that it can't share with have ended" (plans: Plans) {
-  create_two_pages()
-  var arrivals = List<Duration>()
-  for (_, gap, _) in plans { arrivals.push((arrivals.last() else 0s) + 501ms + 2ms * gap) }
-  visits = tasks.map_index(plans.size, i => {
-    (access, _, stay) = plans[i]
-    _ = tasks.sleep(arrivals[i])
-    visit(access, 20ms * stay)
-  })
-
-  for i, one in visits {
-    var due = one.entered - one.waited
-    for earlier in visits[..i] {
-      if one.access is :write or earlier.access is :write { due = max(due, earlier.left) }
-    }
-
-    expect due <= one.entered <= due + 20ms
-  }
 }
 
 fn journal_details() -> unix.Metadata {
