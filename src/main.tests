@@ -1,11 +1,8 @@
-// These tests run the real main on a simulated machine.
-import file_details
-import io
-import unix
+// These tests run the real main on a simulated machine, for `create`, `edit`, `query`, `groups` and
+// `check`. scenes/ has the other tests of the whole program, a file for each subject, except for
+// those in turns.tests and permissions.tests.
 import server/scenarios { CommandResult, run_command, start_command }
-import ./scenes/setup {
-  at_each_file_operation, dialog_query, failure, leave_in_journal, read_pages, with_site,
-}
+import ./scenes/setup { dialog_query, failure, with_site }
 
 // Runs a test's commands on a simulated machine that has the program, and no files yet.
 pub fn with_program(scene: fn()) { scenarios.run(main, autostart: false, scene) }
@@ -173,67 +170,4 @@ test "a reader that goes away ends the tool with 141" with scenarios {
     process.close_output()
     expect process.wait_for_exit(1m) == 141
   })
-}
-
-fn details(name: Str) -> unix.Metadata {
-  file_details.metadata("db/{name}", follow: false) else panic("the file is there")
-}
-
-test "the journal of a private store is private" with scenarios {
-  with_site(() => {
-    file_details.chmod("db/pages", 0o600)
-    leave_in_journal("db", "put secret form")
-    expect details("journal").mode == 0o600
-  })
-}
-
-// What an earlier command left: a journal may be beside the pages, or all there is of a new store.
-type Leftover = nothing | journal | only_journal
-
-type Mode = Int where 0 <= it <= 0o777
-
-test "at no moment has a file that an edit writes a permission that the store lacked" (
-  mode: Mode,
-  umask: Mode,
-) with scenarios {
-  set_time_limit(120s)
-  (leftover, command) = (each(Leftover.all), each("edit db site.txt", "retype db form menu"))
-  with_site(() => {
-    pages = read_pages()
-    scenarios.main_host().edit_disk(disk => { disk.ignores_modes = true })
-
-    attempts = at_each_file_operation((edit pause) => {
-      scenarios.main_host().edit_disk(disk => { disk.default_umask = 0o022 })
-      io.remove_tree("db")
-      io.make_folders("db")
-      if leftover is not :nothing { io.save("db/journal", journal_of(pages)) }
-      if leftover is not :only_journal { io.save("db/pages", pages) }
-      file_details.chmod(if leftover is :only_journal { "db/journal" } else { "db/pages" }, mode)
-
-      scenarios.main_host().edit_disk(disk => { disk.default_umask = umask })
-      earlier = io.list_names("db").map(name => details(name))
-      answer = pause.run(command, _ => expect_new_files_have(mode & ~umask & 0o666, earlier))
-      expect answer == CommandResult {}
-      expect_new_files_have(mode & ~umask & 0o666, earlier)
-    })
-
-    expect attempts > 10
-  })
-}
-
-fn journal_of(pages: [u8]) -> List<u8> {
-  count = pages.size / 4096
-  var journal = concat([u32(count).le_bytes()])
-  for n in 0..count {
-    journal.append(concat([u32(n).le_bytes(), pages[n * 4096..][..4096]]))
-  }
-
-  journal
-}
-
-fn expect_new_files_have(mode: Int, earlier: [unix.Metadata]) {
-  for name in io.list_names("db") {
-    file = details(name)
-    expect earlier.any(other => other.is_same_file(file)) or file.mode == mode
-  }
 }

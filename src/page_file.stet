@@ -17,15 +17,15 @@ import ./turns
 
 pub type PageNumber = u32
 
-const page_size = 4096
+pub const page_size = 4096
 const checksum_size = 4
 
 // The room in a page after its checksum.
 pub const body_size = page_size - checksum_size
 
 // A journal is a count, and then that many records. Each is a page's number and the page.
-const count_size = 4
-const record_size = 4 + page_size
+pub const count_size = 4
+pub const record_size = 4 + page_size
 
 pub type Access = read | write
 

@@ -1,12 +1,11 @@
 import file_details
 import system { FakeDisk }
-import unix
 import ./damage { Damaged }
 
 with Fs, Disk, FileInfo, FileControl = FakeDisk.new()
 
 // Fills each of these pages with one byte.
-fn fill(numbers: [PageNumber], byte: u8) -> Committed {
+pub fn fill(numbers: [PageNumber], byte: u8) -> Committed {
   open("store", :write).commit(Map.of(numbers, number => (number, List.filled(body_size, byte))))
 }
 
@@ -105,33 +104,6 @@ test "a journal that's changed or cut short is reported" {
   }
 
   expect open("store", :read) fails Damaged { .. }
-}
-
-fn journal_details() -> unix.Metadata {
-  file_details.metadata("store/journal", follow: false) else panic("a journal was left")
-}
-
-test "a journal allows only what the pages did both when the turn came and at the commit" {
-  create_two_pages()
-  (first, second) = each((0o600, 0o644), (0o644, 0o600), (0o640, 0o604))
-  file_details.chmod("store/pages", first)
-  file = open("store", :write)
-  file_details.chmod("store/pages", second)
-  Fs.max_file_size = 2 * page_size
-  expect file.commit(Map.of_pairs([(2, [])])) is :only_journaled(_)
-  expect journal_details().mode == 0o600
-}
-
-test "a new journal doesn't take the pages' owners, and one that replaces another keeps its" {
-  create_two_pages()
-  file_details.chown("store/pages", 5, 6)
-  Fs.max_file_size = count_size + 2 * record_size
-  expect fill([2], 2) is :only_journaled(_)
-  expect journal_details().user == Fs.user and journal_details().group == Fs.group
-
-  file_details.chown("store/journal", 7, 8)
-  expect fill([2], 3) is :only_journaled(_)
-  expect journal_details().user == 7 and journal_details().group == 8
 }
 
 test "a journal that can't be saved leaves no file, and one that's read-only is replaced" {
