@@ -8,12 +8,12 @@ part proofs/find
 import ./graph { Element }
 import ./groups
 import ./pattern { Search, Step }
-import ./query { is_ready }
 import ./rows { Rows }
-import ./rules { Part, Route, is_allowed, is_exact, is_listed, is_listed_by, is_settled }
+import ./rules { Part, Route, is_allowed, is_exact, is_listed, is_listed_by, is_ready }
 import ./signature { Group, Level }
 import ./site { Node, Site, Typed }
 import ./store { Store }
+import ./summary_walk
 import ./tables { Tables }
 import ./waves { Place, Walk, is_reachable, is_walk }
 
@@ -69,7 +69,6 @@ pub proof fn agrees_with_query(rows: Rows, search: Search, path: [Text]) {
   leads_like_a_path(rows, search, path, path.size - 1)
 }
 
-// Follows the steps through the summary, a level for each link, as a query does.
 fn from_groups(edit tables: Tables, depth: Level, search: Search) -> List<Element> {
   proved require is_plain(search) and search.pattern.steps.size <= depth + 1
   claim if succeeds and is_ready(tables, depth) {
@@ -79,66 +78,12 @@ fn from_groups(edit tables: Tables, depth: Level, search: Search) -> List<Elemen
   }
 
   steps = steps_in_order(edit tables, search)
-  spec did_agree = tables.reads_agree
-  var reached = if steps[0] is :one_of(types) { types.keys() } else { groups.types(edit tables) }
-  proof if is_ready(tables, depth) { first_ends(tables.rows, depth, search, steps, reached) }
-  for level in 1..steps.size {
-    invariant if tables.reads_agree { did_agree }
-    invariant if is_ready(tables, depth) { are_ends(tables.rows, search, level - 1, reached) }
-
-    spec above = reached
-    reached = groups_below(edit tables, reached, steps[level])
-    proof if is_ready(tables, depth) {
-      one_more_link(tables.rows, depth, search, steps, level, above, reached)
-    }
+  found = summary_walk.end_elements(edit tables, depth, steps)
+  proof if is_ready(tables, depth) {
+    steps_stand_for_pattern(tables.rows, depth, search, steps, steps.size - 1)
+    plain_routes_list_the_ends(tables.rows, search)
   }
 
-  proof if is_ready(tables, depth) { plain_routes_list_the_ends(tables.rows, search) }
-  found = members(edit tables, reached)
-  prove if is_ready(tables, depth) {
-    every element: Element {
-      if leads_to(tables.rows, search, steps.size - 1, element) {
-        tables.rows.summary.group_of(u16(steps.size - 1), element) is some(end)
-          and reached.has(end)
-          and tables.rows.summary.is_member(end, element)
-      }
-    }
-  }
-
-  found
-}
-
-// Returns the groups that any of these groups links to, if the step takes their type.
-fn groups_below(edit tables: Tables, parents: [Group], step: Step<Group>) -> List<Group> {
-  claim if succeeds and tables.reads_agree { old tables.reads_agree }
-  claim if succeeds and tables.reads_agree and groups.is_sound(tables.rows) {
-    are_below(tables.rows, parents, step, result)
-  }
-
-  var found = List<Group>()
-  for at, parent in parents {
-    invariant if tables.reads_agree and groups.is_sound(tables.rows) {
-      are_below(tables.rows, parents[..at], step, found)
-    }
-
-    found.append(groups.taken_below(edit tables, parent, step))
-  }
-
-  found.sort()
-  found.dedup()
-  found
-}
-
-fn members(edit tables: Tables, ends: [Group]) -> List<Element> {
-  claim if succeeds and tables.reads_agree { old tables.reads_agree }
-  claim if succeeds and tables.reads_agree and groups.is_sound(tables.rows) {
-    every element: Element {
-      result.has(element) == any end in ends { tables.rows.summary.is_member(end, element) }
-    }
-  }
-
-  var found = List<Element>()
-  for group in ends { found.append(groups.members(edit tables, group)) }
   found
 }
 

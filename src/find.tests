@@ -2,6 +2,7 @@ import random
 import system { FakeDisk }
 import ./helpers { after_random_batches, commit }
 import ./model { Model, kinds, random_kind, random_search }
+import ./query
 
 with Fs, Disk, FileInfo, FileControl = FakeDisk.new()
 

@@ -93,7 +93,8 @@ pub fn members(edit tables: Tables, group: Group) -> List<Element> {
   tables.list(:members, [group.id]).map(id => Element { id })
 }
 
-// Returns the groups of the next level that have this type, and that `parent` links to.
+// Returns the groups of the next level that have this type, and that `parent` links to. It reads
+// only the links to those.
 pub fn below(edit tables: Tables, parent: Group, child_type: Group) -> List<Group> {
   claim if succeeds and tables.reads_agree { old tables.reads_agree }
   claim if succeeds and tables.reads_agree and is_sound(tables.rows) {
@@ -108,7 +109,8 @@ pub fn below(edit tables: Tables, parent: Group, child_type: Group) -> List<Grou
   tables.list(:group_links, [parent.id, child_type.id]).map(id => Group { id })
 }
 
-// Returns the groups of the next level that `parent` links to, if the step takes their type.
+// Returns the groups of the next level that `parent` links to, if the step takes their type. It
+// reads all the links from `parent`, so `below` is quicker for one type.
 pub fn taken_below(edit tables: Tables, parent: Group, step: Step<Group>) -> List<Group> {
   claim if succeeds and tables.reads_agree { old tables.reads_agree }
   claim if succeeds and tables.reads_agree and is_sound(tables.rows) {

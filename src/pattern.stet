@@ -10,6 +10,11 @@ pub fn Step.takes<T: Key>(self, kind: T) -> Bool {
   if self is :one_of(types) { types.has(kind) } else { true }
 }
 
+// Returns the type that the step takes, if there's just one.
+pub fn Step.only_type<T: Key + Copy>(self) -> T? {
+  if self is :one_of(types) and types.size == 1 { some(types.keys()[0]) } else { none }
+}
+
 pub type Pattern { pub readonly steps: List<Step<Text>> }
   claim @steps.size > 0 and @steps[0] is not :gap and @steps[@steps.size - 1] is not :gap
   claim every i in 1..@steps.size { @steps[i - 1] is not :gap or @steps[i] is not :gap }

@@ -1,16 +1,17 @@
 // Finds the elements at the end of a path of types, such as dialog, form, button.
 //
-// The members of a group at level n are reached by the same paths of n links. So the summary alone
-// answers a path that's within the depth. For a longer one it gives candidates, which are then
-// checked against the graph.
+// The summary alone answers a path that's within the depth. For a longer one it gives candidates,
+// which are then checked against the graph.
 part proofs/query
 
 import ./graph { Element }
 import ./groups
+import ./pattern { Step }
 import ./rows { Rows }
-import ./rules { is_exact, is_reached, is_settled }
+import ./rules { is_exact, is_reached, is_ready }
 import ./signature { Group, Level }
 import ./store { Store }
+import ./summary_walk
 import ./tables { Tables }
 
 // Returns the names of the matching elements, sorted.
@@ -35,11 +36,6 @@ pub fn run(edit store: Store, path: [Text]) -> List<Text> {
   graph.sorted_names(edit store.tables, found)
 }
 
-// The store is as a commit left it, and its reads have agreed with that.
-pub spec fn is_ready(tables: Tables, depth: Level) -> Bool {
-  tables.reads_agree and is_exact(tables.rows, depth)
-}
-
 fn matches(edit tables: Tables, depth: Level, path: [Text]) -> List<Element> {
   require path.size > 0
   claim if succeeds and is_ready(tables, depth) {
@@ -62,8 +58,10 @@ fn matches(edit tables: Tables, depth: Level, path: [Text]) -> List<Element> {
   }
 
   reach = Int(depth) + 1
-  var found = at_end(edit tables, depth, types.last_items(reach))
+  last_steps = steps_for(types.last_items(reach))
+  var found = summary_walk.end_elements(edit tables, depth, last_steps)
   proof if is_ready(tables, depth) {
+    steps_stand_for_types(tables.rows, types.last_items(reach), last_steps)
     types_stand_for_names(tables.rows, depth, types, path)
     end_is_implied(tables.rows, types, max(types.size - reach, 0))
   }
@@ -72,84 +70,11 @@ fn matches(edit tables: Tables, depth: Level, path: [Text]) -> List<Element> {
   found
 }
 
-// Returns the elements at the end of a path that's within the depth, from the summary alone.
-fn at_end(edit tables: Tables, depth: Level, types: [Group]) -> List<Element> {
-  require 0 < types.size <= Int(depth) + 1
-  claim if succeeds and tables.reads_agree { old tables.reads_agree }
-  claim if succeeds and is_ready(tables, depth) and are_level_0(tables.rows, types) {
-    every element: Element { result.has(element) == leads_to(tables.rows, types, element) }
-  }
+// Returns a step for each type, which takes just that type.
+fn steps_for(types: [Group]) -> List<Step<Group>> {
+  claim are_steps_for(types, result)
 
-  ends = groups_at_end(edit tables, depth, types)
-  spec did_agree = tables.reads_agree
-  var found = List<Element>()
-  for at, group in ends {
-    invariant if tables.reads_agree { did_agree }
-    invariant if is_ready(tables, depth) {
-      every element: Element {
-        found.has(element) == any end in ends[..at] { tables.rows.summary.is_member(end, element) }
-      }
-    }
-
-    found.append(groups.members(edit tables, group))
-  }
-
-  prove if is_ready(tables, depth) and are_level_0(tables.rows, types) {
-    every element: Element {
-      if leads_to(tables.rows, types, element) {
-        tables.rows.summary.group_of(u16(types.size - 1), element) is some(end)
-          and ends.has(end)
-          and tables.rows.summary.is_member(end, element)
-      }
-    }
-  }
-
-  found
-}
-
-// Follows a path through the summary, a level for each link. The path has to be within the depth.
-fn groups_at_end(edit tables: Tables, depth: Level, types: [Group]) -> List<Group> {
-  require 0 < types.size <= Int(depth) + 1
-  claim if succeeds and tables.reads_agree { old tables.reads_agree }
-  claim if succeeds and is_ready(tables, depth) and are_level_0(tables.rows, types) {
-    are_ends(tables.rows, types, result)
-  }
-
-  var reached: List<Group> = [types[0]]
-  for step in 1..types.size {
-    invariant if is_ready(tables, depth) and are_level_0(tables.rows, types) {
-      are_ends(tables.rows, types[..step], reached)
-    }
-
-    spec above = reached
-    reached = groups_below(edit tables, reached, types[step])
-    proof if is_ready(tables, depth) and are_level_0(tables.rows, types) {
-      one_more_link(tables.rows, depth, types[..step + 1], above, reached)
-    }
-  }
-
-  reached
-}
-
-// Returns the groups of one type that any of these groups links to.
-fn groups_below(edit tables: Tables, parents: [Group], child_type: Group) -> List<Group> {
-  claim if succeeds and tables.reads_agree { old tables.reads_agree }
-  claim if succeeds and tables.reads_agree and groups.is_sound(tables.rows) {
-    are_below(tables.rows, parents, child_type, result)
-  }
-
-  var found = List<Group>()
-  for at, parent in parents {
-    invariant if tables.reads_agree and groups.is_sound(tables.rows) {
-      are_below(tables.rows, parents[..at], child_type, found)
-    }
-
-    found.append(groups.below(edit tables, parent, child_type))
-  }
-
-  found.sort()
-  found.dedup()
-  found
+  types.map(kind => Step.one_of(Set.of([kind])))
 }
 
 // Keeps the candidates that the whole path reaches. It climbs from them until what's left of the
@@ -169,7 +94,9 @@ fn confirm(
     are_reached(tables.rows, types, old candidates, result)
   }
 
-  starts = Set.of(groups_at_end(edit tables, depth, types[..Int(depth) + 1]))
+  first_steps = steps_for(types[..Int(depth) + 1])
+  starts = Set.of(summary_walk.end_groups(edit tables, depth, first_steps))
+  proof steps_stand_for_types(tables.rows, types[..Int(depth) + 1], first_steps)
   spec is_covered = is_ready(tables, depth)
     and are_level_0(tables.rows, types)
     and have_type(tables.rows, candidates, types[types.size - 1])

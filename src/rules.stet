@@ -6,6 +6,7 @@ import ./groups
 import ./pattern { Search, Step }
 import ./rows { Row, Rows }
 import ./signature { Group, Level, Signature }
+import ./tables { Tables }
 
 // An element's type is the signature of its group at level 0.
 pub spec fn type_of(rows: Rows, element: Element) -> Text? {
@@ -154,6 +155,11 @@ pub spec fn is_exact(rows: Rows, depth: Level) -> Bool {
       if level <= depth and rows.has_element(element) { is_settled(rows, level, element) }
     }
   }
+}
+
+// The store is as a commit left it, and its reads have agreed with that.
+pub spec fn is_ready(tables: Tables, depth: Level) -> Bool {
+  tables.reads_agree and is_exact(tables.rows, depth)
 }
 
 // Two elements share a group when their surroundings match, and only then.

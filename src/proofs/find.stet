@@ -37,25 +37,6 @@ spec fn leads_to(rows: Rows, search: Search, step: Int, element: Element) -> Boo
     })
 }
 
-// The members of these groups are the elements that a step leads to, at that step's level.
-spec fn are_ends(rows: Rows, search: Search, step: Int, ends: [Group]) -> Bool {
-  every level: Level {
-    every element: Element {
-      (rows.summary.group_of(level, element) is some(group) and ends.has(group))
-        == (level == step and leads_to(rows, search, step, element))
-    }
-  }
-}
-
-spec fn are_below(rows: Rows, parents: [Group], step: Step<Group>, found: [Group]) -> Bool {
-  every group: Group {
-    found.has(group)
-      == (rows.summary.signatures.get(group) is some(:surrounded(around))
-        and step.takes(around.own_type)
-        and any parent in parents { around.parents.has(parent) })
-  }
-}
-
 // A step takes an element's group exactly when it takes its type.
 proof fn takes_by_group(
   rows: Rows,
@@ -76,51 +57,25 @@ proof fn takes_by_group(
   }
 }
 
-proof fn first_ends(rows: Rows, depth: Level, search: Search, steps: [Step<Group>], ends: [Group]) {
-  require is_exact(rows, depth), is_plain(search), are_steps_of(rows, search, steps)
-  require every group: Group {
-    ends.has(group) == (rows.summary.level_of(group) == 0 and steps[0].takes(group))
-  }
-
-  claim are_ends(rows, search, 0, ends)
-}
-
-// All the members of a group have a parent in each group that links to it, and in no other.
-proof fn one_more_link(
+proof fn steps_stand_for_pattern(
   rows: Rows,
   depth: Level,
   search: Search,
   steps: [Step<Group>],
-  step: Int,
-  above: [Group],
-  below: [Group],
+  last: Int,
 ) {
   require is_exact(rows, depth), is_plain(search), are_steps_of(rows, search, steps)
-  require 1 <= step < steps.size <= depth + 1
-  require are_ends(rows, search, step - 1, above), are_below(rows, above, steps[step], below)
-  claim are_ends(rows, search, step, below)
-
-  prove every level: Level {
-    every element: Element {
-      if rows.summary.group_of(level, element) is some(group) and below.has(group) {
-        level == step and leads_to(rows, search, step, element)
-      }
-    }
+  require 0 <= last < steps.size
+  claim every element: Element {
+    summary_walk.leads_to(rows, steps[..last + 1], element) == leads_to(rows, search, last, element)
   } by {
-    prove is_settled(rows, level, element)
-    takes_by_group(rows, depth, search, steps, step, element)
+    takes_by_group(rows, depth, search, steps, last, element)
+    if last > 0 {
+      steps_stand_for_pattern(rows, depth, search, steps, last - 1)
+    }
   }
 
-  prove every level: Level {
-    every element: Element {
-      if level == step and leads_to(rows, search, step, element) {
-        rows.summary.group_of(level, element) is some(group) and below.has(group)
-      }
-    }
-  } by {
-    takes_by_group(rows, depth, search, steps, step, element)
-    prove is_settled(rows, level, element)
-  }
+  decreases last
 }
 
 // Each step up to this one takes one element of the route, which ends at this element.

@@ -35,6 +35,25 @@ proof fn types_stand_for_names(rows: Rows, depth: Level, types: [Group], path: [
   }
 }
 
+spec fn are_steps_for(types: [Group], steps: [Step<Group>]) -> Bool {
+  steps.size == types.size and every i in 0..types.size {
+    steps[i] is :one_of(taken) and every group: Group { taken.has(group) == (group == types[i]) }
+  }
+}
+
+proof fn steps_stand_for_types(rows: Rows, types: [Group], steps: [Step<Group>]) {
+  require are_steps_for(types, steps)
+  claim every element: Element {
+    summary_walk.leads_to(rows, steps, element) == leads_to(rows, types, element)
+  }
+
+  decreases types.size
+
+  if types.size > 0 {
+    steps_stand_for_types(rows, types[..types.size - 1], steps[..steps.size - 1])
+  }
+}
+
 proof fn unknown_type_leads_nowhere(rows: Rows, path: [Text], at: Int) {
   require 0 <= at < path.size, every element: Element { rules.type_of(rows, element) != path[at] }
   claim every element: Element { not is_reached(rows, path, element) }
@@ -63,53 +82,6 @@ proof fn start_is_implied(rows: Rows, types: [Group], size: Int) {
   decreases types.size
 
   if size < types.size { start_is_implied(rows, types[..types.size - 1], size) }
-}
-
-// The members of these groups are the elements that the path leads to, at the level of its length.
-spec fn are_ends(rows: Rows, types: [Group], ends: [Group]) -> Bool {
-  every level: Level {
-    every element: Element {
-      (rows.summary.group_of(level, element) is some(group) and ends.has(group))
-        == (level == types.size - 1 and leads_to(rows, types, element))
-    }
-  }
-}
-
-spec fn are_below(rows: Rows, parents: [Group], child_type: Group, found: [Group]) -> Bool {
-  every group: Group {
-    found.has(group)
-      == (rows.summary.signatures.get(group) is some(:surrounded(around))
-        and around.own_type == child_type
-        and any parent in parents { around.parents.has(parent) })
-  }
-}
-
-// All the members of a group have a parent in each group that links to it, and in no other.
-proof fn one_more_link(rows: Rows, depth: Level, types: [Group], above: [Group], below: [Group]) {
-  require is_exact(rows, depth), 2 <= types.size <= depth + 1
-  require are_ends(rows, types[..types.size - 1], above),
-    are_below(rows, above, types[types.size - 1], below)
-  claim are_ends(rows, types, below)
-
-  prove every level: Level {
-    every element: Element {
-      if rows.summary.group_of(level, element) is some(group) and below.has(group) {
-        level == types.size - 1 and leads_to(rows, types, element)
-      }
-    }
-  } by {
-    prove is_settled(rows, level, element)
-  }
-
-  prove every level: Level {
-    every element: Element {
-      if level == types.size - 1 and leads_to(rows, types, element) {
-        rows.summary.group_of(level, element) is some(group) and below.has(group)
-      }
-    }
-  } by {
-    prove is_settled(rows, level, element)
-  }
 }
 
 spec fn have_type(rows: Rows, elements: [Element], wanted: Group) -> Bool {
