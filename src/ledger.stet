@@ -5,7 +5,8 @@
 // checksum. Those in the lowest sheets are for the store's pages, and the others are for the pages
 // that hold the sheets below. The top sheet is in the header, so that vouches for the whole file.
 import ./damage { damaged }
-import ./page_file { PageFile, PageNumber }
+import ./page_file { PageFile }
+import ./page_format { PageNumber }
 
 const entries_per_sheet = 500  // This leaves room in the header for its other fields.
 const entry_size = 8
@@ -16,7 +17,7 @@ const sheet_tag = 'L'
 pub data Entry { page: PageNumber, checksum: u32 }
 
 pub fn Entry.of(page: PageNumber, body: [u8]) -> Entry {
-  Entry { page, checksum: page_file.checksum_of(page, body) }
+  Entry { page, checksum: page_format.checksum_of(page, body) }
 }
 
 // An unused entry is all zeros. It can't be mistaken for a used one, since page 0 is the header.

@@ -6,22 +6,14 @@
 // commit carries it along. So recovery has no steps of its own, and a reader never writes.
 part proofs/page_file
 
-import crc
 import file_changes
 import file_details
 import io
 import unix
 import ./damage { damaged }
+import ./page_format { PageNumber, checksum, checksum_size, is_intact, is_sealed, page_size, seal }
 import ./permissions { Permissions, is_within }
 import ./turns
-
-pub type PageNumber = u32
-
-pub const page_size = 4096
-const checksum_size = 4
-
-// The room in a page after its checksum.
-pub const body_size = page_size - checksum_size
 
 // A journal is a count, and then that many records. Each is a page's number and the page.
 pub const count_size = 4
@@ -273,40 +265,6 @@ fn cut_journaled_tail(file: io.File, pages: Map<PageNumber, List<u8>>) {
 }
 
 fn offset(number: PageNumber) -> Int { Int(number) * page_size }
-
-// The checksum covers the number too, so that a page in the wrong place is noticed.
-fn checksum(number: PageNumber, body: [u8]) -> u32 {
-  crc.crc32c(crc.crc32c(0, number.le_bytes()), body)
-}
-
-// The page has this body, padded with zeros, and a checksum that passes.
-spec fn is_sealed(number: PageNumber, body: [u8], page: List<u8>) -> Bool {
-  page.size == page_size
-    and body.size <= body_size
-    and is_intact(number, page)
-    and page[checksum_size..checksum_size + body.size] == body
-    and every i in checksum_size + body.size..page_size { page[i] == 0 }
-}
-
-fn seal(number: PageNumber, body: [u8]) -> List<u8> {
-  require body.size <= body_size
-  claim is_sealed(number, body, result)
-
-  var page = List.filled(page_size, u8(0))
-  page[checksum_size..checksum_size + body.size].copy_from(body)
-  page.store_le32(0, checksum(number, page[checksum_size..]))
-  page
-}
-
-// Returns the checksum that a page will have once this body is committed to it.
-pub fn checksum_of(number: PageNumber, body: [u8]) -> u32 { seal(number, body).load_le32(0) }
-
-fn is_intact(number: PageNumber, page: [u8]) -> Bool {
-  require page.size == page_size
-  claim never panics
-
-  page.load_le32(0) == checksum(number, page[checksum_size..])
-}
 
 fn save_journal(folder: io.Folder, pages: Map<PageNumber, List<u8>>, allowed: Permissions) {
   // Nothing is added to it after its sync.

@@ -1,6 +1,7 @@
 import file_details
 import system { FakeDisk }
 import ./damage { Damaged }
+import ./page_format { body_size }
 
 with Fs, Disk, FileInfo, FileControl = FakeDisk.new()
 

@@ -6,7 +6,8 @@ import lru { Lru }
 import ./damage { Damaged, damaged }
 import ./ledger { Entry, Ledger, Top, Writes }
 import ./node { Node }
-import ./page_file { Committed, PageFile, PageNumber }
+import ./page_file { Committed, PageFile }
+import ./page_format { PageNumber }
 
 const cache_pages = 16_384  // 64 MiB
 

@@ -162,5 +162,5 @@ test "the largest header fits in its page" {
   top = Top { height: 3, sheet: List.filled(Top {}.sheet.size, u8(255)) }
   most = u32.max_value()
   header = Header { page_count: most, first_free: most, ledger: top, commit_count: Int.max_value() }
-  expect 1 + bytes.encode(header).size <= page_file.body_size
+  expect 1 + bytes.encode(header).size <= page_format.body_size
 }

@@ -1,7 +1,8 @@
 // A B+ tree of byte keys and values. Its root always stays in the same page.
 import ./damage { damaged }
 import ./node { Node }
-import ./page_file { Committed, PageNumber }
+import ./page_file { Committed }
+import ./page_format { PageNumber }
 import ./pager { Pager, root_page }
 
 pub type Tree { pager: Pager }
