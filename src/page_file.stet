@@ -4,20 +4,14 @@
 // the moment it takes effect. It then copies them into the file `pages`, and removes the journal.
 // A journal that a crash left behind is read in place of the pages that it covers, and the next
 // commit carries it along. So recovery has no steps of its own, and a reader never writes.
-part proofs/page_file
-
-import file_changes
 import file_details
 import io
 import unix
 import ./damage { damaged }
+import ./journal
 import ./page_format { PageNumber, checksum, checksum_size, is_intact, is_sealed, page_size, seal }
 import ./permissions { Permissions, is_within }
 import ./turns
-
-// A journal is a count, and then that many records. Each is a page's number and the page.
-pub const count_size = 4
-pub const record_size = 4 + page_size
 
 pub type Access = read | write
 
@@ -33,7 +27,7 @@ pub type PageFile {
 // Waits for the writers that came earlier to close the store, and a writer for the readers too.
 pub fn open(path: Path, access: Access) -> PageFile {
   // The journal isn't read until the store is locked, and a writer's lock isn't shared.
-  claim before read_journal(_) { io.Folder.lock returned _ }
+  claim before journal.read(_) { io.Folder.lock returned _ }
   claim if succeeds and access is :write { io.Folder.lock(shared: false) returned _ }
   claim if access is :read { io.Folder.open_to_write never called }
 
@@ -65,7 +59,7 @@ pub fn open(path: Path, access: Access) -> PageFile {
   claim before io.Folder.open_to_write(_, _, create, _, _) { not create }
 
   claim if succeeds {
-    any read_journal(_) returned pages { identical(pages, result.journaled) }
+    any journal.read(_) returned pages { identical(pages, result.journaled) }
   }
 
   folder = match access {
@@ -79,18 +73,18 @@ pub fn open(path: Path, access: Access) -> PageFile {
   lock = turns.wait(folder, access is :read)
   file = open_pages(folder, access)
   allowed = store_permissions(folder, file)
-  journaled = read_journal(folder)
+  journaled = journal.read(folder)
   PageFile { folder, lock, file, journaled, allowed }
 }
 
 // Until a store has its pages, its journal is the file that says who may use it.
 fn store_permissions(folder: io.Folder, pages: io.File?) -> Permissions {
   if pages is some(file) { return permissions.of(file, folder) }
-  journal = folder.open("journal") catch io.Error { reason: :missing, .. } {
+  file = folder.open(journal.file_name) catch io.Error { reason: :missing, .. } {
     return permissions.usual()
   }
 
-  permissions.of(journal, folder)
+  permissions.of(file, folder)
 }
 
 // This is what came of an attempt to open the pages.
@@ -166,22 +160,22 @@ pub type Committed = copied | only_journaled(io.Error)
 // If it fails, the commit has either taken effect in full or not at all.
 pub fn PageFile.commit(take self, take bodies: Map<PageNumber, List<u8>>) -> Committed {
   // Success means that the journal reached the disk, and no page is touched until it has.
-  claim if succeeds { Permissions.save returned _ }
-  claim before io.File.write_at(_, _, _) { Permissions.save returned _ }
-  claim before cut_journaled_tail(_, _) { Permissions.save returned _ }
-  claim never uses io.File.resize except [Permissions.save, cut_journaled_tail]
+  claim if succeeds { journal.save returned _ }
+  claim before io.File.write_at(_, _, _) { journal.save returned _ }
+  claim before cut_journaled_tail(_, _) { journal.save returned _ }
+  claim never uses io.File.resize except [journal.save, cut_journaled_tail]
 
   // The file isn't made before then either, so one that's empty and has no journal is damaged.
-  claim before io.Folder.open_to_write(_, _, _, _, _) { Permissions.save returned _ }
+  claim before io.Folder.open_to_write(_, _, _, _, _) { journal.save returned _ }
 
   // No file is made with a permission that the store lacked when the turn came.
-  claim before Permissions.save(given) { is_within(given.mode, old @allowed.mode) }
+  claim before Permissions.draft(given) { is_within(given.mode, old @allowed.mode) }
   claim before Permissions.create(given) { is_within(given.mode, old @allowed.mode) }
-  claim never uses Disk.draft except [Permissions.save]
+  claim never uses Disk.draft except [Permissions.draft]
   claim never uses io.Folder.open_to_write except [Permissions.create]
 
   // The journal holds the new pages and those of any journal that it replaces, and no others.
-  claim before save_journal(_, saved, _) {
+  claim before journal.save(_, saved, _) {
     every number: PageNumber {
       if (old bodies).get(number) is some(body) {
         saved.get(number) is some(page) and is_sealed(number, body, page)
@@ -192,15 +186,15 @@ pub fn PageFile.commit(take self, take bodies: Map<PageNumber, List<u8>>) -> Com
   }
 
   // Nothing is written but the journal's pages, each in its place, and all of them before the sync.
-  claim save_journal.calls.size <= 1
+  claim journal.save.calls.size <= 1
   claim before io.File.write_at(_, at, page) {
-    any save_journal(_, saved, _) returned _ {
+    any journal.save(_, saved, _) returned _ {
       any number, journaled in saved { at == Int(number) * page_size and page == journaled }
     }
   }
 
   claim before io.File.sync(_) {
-    every save_journal(_, saved, _) returned _ {
+    every journal.save(_, saved, _) returned _ {
       every number, page in saved { is_written(number, page) }
     }
   }
@@ -216,7 +210,7 @@ pub fn PageFile.commit(take self, take bodies: Map<PageNumber, List<u8>>) -> Com
 
   // The store may have been made more private during the turn.
   allowed = @allowed.common(store_permissions(@folder, @file))
-  save_journal(@folder, pages, allowed)
+  journal.save(@folder, pages, allowed)
   {
     file = take @file else allowed.create(@folder, "pages")
     if is_recovering { cut_journaled_tail(file, pages) }
@@ -232,7 +226,7 @@ pub fn PageFile.commit(take self, take bodies: Map<PageNumber, List<u8>>) -> Com
     file.sync()
 
     // If a power cut brings this journal back, it only repeats what the pages hold.
-    @folder.remove("journal", durable: false)
+    @folder.remove(journal.file_name, durable: false)
   } catch e {
     return :only_journaled(e)
   }
@@ -265,77 +259,3 @@ fn cut_journaled_tail(file: io.File, pages: Map<PageNumber, List<u8>>) {
 }
 
 fn offset(number: PageNumber) -> Int { Int(number) * page_size }
-
-fn save_journal(folder: io.Folder, pages: Map<PageNumber, List<u8>>, allowed: Permissions) {
-  // Nothing is added to it after its sync.
-  claim before file_changes.Writer.add(_, _) { not file_changes.Writer.sync called }
-
-  allowed.save(folder, "journal", add => encode_journal(pages, add))
-}
-
-fn encode_journal<E>(pages: Map<PageNumber, List<u8>>, add: fn([u8]) fails E) {
-  add(u32(pages.size).le_bytes())
-  for number, page in pages {
-    add(number.le_bytes())
-    add(page)
-  }
-}
-
-fn read_journal(folder: io.Folder) -> Map<PageNumber, List<u8>> {
-  // A journal is only passed over if it's missing, and not if it can't be read.
-  claim if succeeds {
-    decode_journal returned _ or io.Folder.read failed io.Error { reason: :missing, .. }
-  }
-
-  claim if succeeds {
-    every decode_journal(_) returned pages { identical(pages, result) }
-  }
-
-  journal = folder.read("journal") catch io.Error { reason: :missing, .. } { return Map() }
-  decode_journal(journal)
-}
-
-// These bytes are a journal of these pages, and the pages are whole.
-spec fn is_journal_of(journal: [u8], pages: Map<PageNumber, List<u8>>) -> Bool {
-  journal.size == count_size + pages.size * record_size
-    and journal.load_le32(0) == pages.size
-    and every i, entry in pages.entry_list() {
-      at = count_size + i * record_size
-      journal.load_le32(at) == entry.key and journal[at + 4..at + record_size] == entry.value
-    }
-}
-
-spec fn are_whole(pages: Map<PageNumber, List<u8>>) -> Bool {
-  every number, page in pages { page.size == page_size and is_intact(number, page) }
-}
-
-// A crash can't leave part of a journal, so one that doesn't add up has been damaged since.
-fn decode_journal(journal: [u8]) -> Map<PageNumber, List<u8>> {
-  claim if succeeds { are_whole(result) }
-  claim every saved: Map<PageNumber, List<u8>> {
-    if are_whole(saved) and is_journal_of(journal, saved) {
-      succeeds and result.entry_list() == saved.entry_list()
-    }
-  }
-
-  var pages = Map<PageNumber, List<u8>>()
-  count = journal.le32(0) else fail damaged("the journal has the wrong size")
-  if journal.size != count_size + Int(count) * record_size {
-    fail damaged("the journal has the wrong size")
-  }
-
-  for i in 0..Int(count) {
-    invariant every saved: Map<PageNumber, List<u8>> {
-      if are_whole(saved) and is_journal_of(journal, saved) {
-        pages.entry_list() == saved.entry_list()[..i]
-      }
-    }
-
-    record = journal[count_size + i * record_size..][..record_size]
-    number = record.load_le32(0)
-    if not is_intact(number, record[4..]) { fail damaged("the journal has a wrong checksum") }
-    pages[number] = copy record[4..]
-  }
-
-  pages
-}

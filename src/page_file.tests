@@ -1,6 +1,6 @@
-import file_details
 import system { FakeDisk }
 import ./damage { Damaged }
+import ./journal { count_size, record_size }
 import ./page_format { body_size }
 
 with Fs, Disk, FileInfo, FileControl = FakeDisk.new()
@@ -11,7 +11,7 @@ pub fn fill(numbers: [PageNumber], byte: u8) -> Committed {
 }
 
 // Returns the byte that fills each page, up to the first page that's missing.
-fn contents() -> List<u8> {
+pub fn contents() -> List<u8> {
   file = open("store", :read)
   var bytes = List<u8>()
   loop {
@@ -31,7 +31,7 @@ pub fn create_two_pages() {
 }
 
 // Commits a change that there's room to journal, but not to copy.
-fn leave_a_journal() {
+pub fn leave_a_journal() {
   create_two_pages()
   Fs.max_file_size = count_size + 2 * record_size
   expect fill([1, 2], 2) is :only_journaled(_)
@@ -93,28 +93,4 @@ test "a page that's changed or out of place is reported" {
 
   Fs.files["store/pages"] = copy Fs.files["store/pages"][page_size..]
   expect open("store", :read).read(0) fails Damaged { problem: "page 0 has the wrong checksum" }
-}
-
-test "a journal that's changed or cut short is reported" {
-  leave_a_journal()
-  position = each(0, count_size, count_size + 4, count_size + record_size, 2 * record_size)
-  if each(true, false) {
-    Fs.files["store/journal"][position] ^= 1
-  } else {
-    Fs.files["store/journal"].truncate(position)
-  }
-
-  expect open("store", :read) fails Damaged { .. }
-}
-
-test "a journal that can't be saved leaves no file, and one that's read-only is replaced" {
-  leave_a_journal()
-  file_details.chmod("store/journal", 0o444)
-  Fs.max_file_size = record_size
-  expect fill([0], 3) fails io.Error { reason: :too_large, .. }
-  expect io.list_names("store") == ["journal", "pages"]
-
-  Fs.max_file_size = 1 << 30
-  Fs.can_sync_folders = each(true, false)
-  expect fill([0], 3) is :copied and contents() == [3, 2, 2]
 }

@@ -1,5 +1,4 @@
 // Making files that are no more open than the store whose contents they hold.
-import file_changes
 import file_details
 import io
 import system
@@ -79,26 +78,12 @@ pub fn Permissions.create(self, folder: io.Folder, name: Str) -> io.File {
   file
 }
 
-// Saves a file whole and durably, as `io.Folder.save_with` does. That would keep the permissions of
-// a file that it replaces, however wide, and can't give a mode of 0.
-pub fn Permissions.save(
-  self,
-  folder: io.Folder,
-  name: Str,
-  fill: fn(fn([u8]) fails io.Error) fails io.Error,
-) {
+// Begins a file that only gets its name once it's published, in place of any that has that name. It
+// keeps that one's owners, but not its permissions.
+pub fn Permissions.draft(self, folder: io.Folder, name: Str) -> io.File {
   // The file begins with no more than this mode, and inherits nothing from one that it replaces.
   claim before Disk.draft(_, _, overwrite, mode) {
     overwrite is :any_file and mode is some(bits) and is_within(bits, @mode)
-  }
-
-  claim before file_details.set_metadata<io.File>(_, _, mode) { mode is none }
-
-  // The file is synced before it gets its name, and success means that the name was synced too.
-  claim before Disk.publish(_, _, _) { file_changes.Writer.sync returned _ }
-  claim if succeeds { Disk.publish returned :done }
-  claim if succeeds {
-    after Disk.publish(_, _, _) returned _ { io.Folder.sync(path: "") returned _ }
   }
 
   draft = match take Disk.draft(folder.handle, name, :any_file, @first_mode()) {
@@ -109,22 +94,12 @@ pub fn Permissions.save(
   {
     if file_details.metadata_in(folder, name) is some(replaced) { keep_owners(draft, replaced) }
     @give_access_list(draft)
-    file_changes.write_from(draft, 0, out => {
-      fill(piece => out.add(piece))
-      out.sync()
-    })
-
-    match Disk.publish(draft.handle, even_if_canceled: false, stays_open: false) {
-      :done => {}
-      :failed(reason) => fail draft.error(reason)
-      else => fail draft.error(:other)
-    }
   } catch e {
     _ = Disk.unlink(draft.handle)
     fail e
   }
 
-  folder.sync()
+  draft
 }
 
 // Only root may keep another user's ownership, and only a member the group.

@@ -2,7 +2,8 @@
 // directly, and those `with scenarios` run the whole program. test/access_lists.py uses a real
 // disk.
 import server/scenarios { CommandResult }
-import ./page_file { count_size, create_two_pages, fill, record_size }
+import ./journal { count_size, record_size }
+import ./page_file { create_two_pages, fill }
 import ./page_format { page_size }
 import ./scenes/setup { at_each_file_operation, leave_in_journal, read_pages, with_site }
 
