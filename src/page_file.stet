@@ -6,7 +6,6 @@
 // commit carries it along. So recovery has no steps of its own, and a reader never writes.
 import file_details
 import io
-import unix
 import ./damage { damaged }
 import ./journal
 import ./page_format { PageNumber, checksum, checksum_size, is_intact, is_sealed, page_size, seal }
@@ -53,7 +52,7 @@ pub fn open(path: Path, access: Access) -> PageFile {
     io.Folder.read,
   ]
 
-  claim before permissions.of(_, _) { io.Folder.lock returned _ }
+  claim before permissions.of_file(_, _) { io.Folder.lock returned _ }
 
   // Only a commit makes the file.
   claim before io.Folder.open_to_write(_, _, create, _, _) { not create }
@@ -72,19 +71,9 @@ pub fn open(path: Path, access: Access) -> PageFile {
 
   lock = turns.wait(folder, access is :read)
   file = open_pages(folder, access)
-  allowed = store_permissions(folder, file)
+  allowed = permissions.of_store(folder, file)
   journaled = journal.read(folder)
   PageFile { folder, lock, file, journaled, allowed }
-}
-
-// Until a store has its pages, its journal is the file that says who may use it.
-fn store_permissions(folder: io.Folder, pages: io.File?) -> Permissions {
-  if pages is some(file) { return permissions.of(file, folder) }
-  file = folder.open(journal.file_name) catch io.Error { reason: :missing, .. } {
-    return permissions.usual()
-  }
-
-  permissions.of(file, folder)
 }
 
 // This is what came of an attempt to open the pages.
@@ -209,7 +198,7 @@ pub fn PageFile.commit(take self, take bodies: Map<PageNumber, List<u8>>) -> Com
   for number, body in take bodies { pages[number] = seal(number, body) }
 
   // The store may have been made more private during the turn.
-  allowed = @allowed.common(store_permissions(@folder, @file))
+  allowed = @allowed.common(permissions.of_store(@folder, @file))
   journal.save(@folder, pages, allowed)
   {
     file = take @file else allowed.create(@folder, "pages")

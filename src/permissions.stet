@@ -3,8 +3,12 @@ import file_details
 import io
 import system
 import unix
+import ./journal
 
 type Mode = Int where 0 <= it <= 0o777
+
+const all_read_write = 0o666
+const owner_read_write = 0o600
 
 // If a file has an access list (an ACL), the group's part of its mode isn't what its group may do,
 // but the most that anyone on the list may. So that part is only safe along with the list.
@@ -15,18 +19,26 @@ pub spec fn is_within(mode: Mode, limit: Mode) -> Bool { (mode & limit) == mode 
 const access_list_name = "system.posix_acl_access"
 const default_list_name = "system.posix_acl_default"
 
-// Those of any new file.
-pub fn usual() -> Permissions { Permissions { mode: 0o666 } }
+// Returns what a store allows. Until it has its pages, its journal is the file that says who may
+// use it, and with neither, it allows what any new file does.
+pub fn of_store(folder: io.Folder, pages: io.File?) -> Permissions {
+  if pages is some(file) { return of_file(file, folder) }
+  file = folder.open(journal.file_name) catch io.Error { reason: :missing, .. } {
+    return Permissions { mode: all_read_write }
+  }
+
+  of_file(file, folder)
+}
 
 // Returns what a new file in the folder may allow, if it's to hold what `file` does.
-pub fn of(file: io.File, folder: io.Folder) -> Permissions {
+pub fn of_file(file: io.File, folder: io.Folder) -> Permissions {
   claim if succeeds {
     any file_details.metadata_of<io.File>(asked) returned details {
       identical(asked, file) and is_within(result.mode, details.mode & 0o777)
     }
   }
 
-  mode = file_details.metadata_of(file).mode & 0o666
+  mode = file_details.metadata_of(file).mode & all_read_write
   access_list = attribute(file.handle, access_list_name) catch reason { fail file.error(reason) }
   inherited = attribute(folder.handle, default_list_name) catch reason {
     fail folder.error("", reason)
@@ -34,10 +46,18 @@ pub fn of(file: io.File, folder: io.Folder) -> Permissions {
 
   // A new file gets the folder's list, whose users `file` only gives what everyone else has.
   if access_list is none and inherited is not none {
-    return Permissions { mode: mode & (0o606 | ((mode & 0o006) << 3)) }
+    return Permissions { mode: with_group_limited_to_others(mode) }
   }
 
   Permissions { mode, access_list }
+}
+
+// Takes away each of the group's permissions that everyone else lacks.
+fn with_group_limited_to_others(mode: Mode) -> Mode {
+  claim is_within(result, mode)
+
+  (owner, group, others) = (mode >> 6, (mode >> 3) & 0o7, mode & 0o7)
+  (owner << 6) | ((group & others) << 3) | others
 }
 
 fn attribute(file: system.OpenFile, name: Str) -> List<u8>? {
@@ -57,7 +77,7 @@ pub fn Permissions.common(self, other: Permissions) -> Permissions {
 
 // The mode that a file is created with, before it has any access list.
 fn Permissions.first_mode(self) -> Mode {
-  if @access_list is none { @mode } else { @mode & 0o600 }
+  if @access_list is none { @mode } else { @mode & owner_read_write }
 }
 
 fn Permissions.give_access_list(self, file: io.File) {

@@ -7,6 +7,14 @@ import ./page_file { create_two_pages, fill }
 import ./page_format { page_size }
 import ./scenes/setup { at_each_file_operation, leave_in_journal, read_pages, with_site }
 
+test with_group_limited_to_others {
+  0o640 => 0o600
+  0o664 => 0o644
+  0o666 => 0o666
+  0o606 => 0o606
+  0o462 => 0o422
+}
+
 fn journal_details() -> unix.Metadata {
   file_details.metadata("store/journal", follow: false) else panic("a journal was left")
 }
