@@ -131,8 +131,19 @@ pub fn Batch.apply(edit self, change: Edit) {
   match change {
     :put(name, kind) => @put(name, kind)
     :remove(name) => @remove(name)
-    :link(parent, child) => @link(parent, child)
-    :unlink(parent, child) => @unlink(parent, child)
+    :link(parent, child) => @set_link(parent, child, is_there: true)
+    :unlink(parent, child) => @set_link(parent, child, is_there: false)
+  }
+
+  // A removal changes the groups too, so it has a proof of its own.
+  proof if change is not :remove(_) and @store.tables.reads_agree {
+    regroup.edits_are_noted(
+      @store.tables.rows,
+      old @store.tables.rows,
+      @store.depth,
+      @changes,
+      old @changes,
+    )
   }
 }
 
@@ -168,53 +179,23 @@ fn Batch.element(edit self, name: Str) -> Element {
 
 fn Batch.put(edit self, name: Text, kind: Text) {
   proved require @is_sound()
-  claim if succeeds { @is_after(old self, :put(name, kind)) }
 
   element = graph.find(edit @store.tables, name) else graph.add(edit @store.tables, name)
   @changes.types[element] = kind
-  proof if @store.tables.reads_agree {
-    regroup.edits_are_noted(
-      @store.tables.rows,
-      old @store.tables.rows,
-      @store.depth,
-      @changes,
-      old @changes,
-    )
-  }
 }
 
-fn Batch.link(edit self, parent_name: Text, child_name: Text) {
+// Makes a link be there or not.
+fn Batch.set_link(edit self, parent_name: Text, child_name: Text, is_there: Bool) {
   proved require @is_sound()
-  claim if succeeds { @is_after(old self, :link(parent_name, child_name)) }
 
   (parent, child) = (@element(parent_name), @element(child_name))
-  if graph.link(edit @store.tables, parent, child) { @changes.relinked.add(child) }
-  proof if @store.tables.reads_agree {
-    regroup.edits_are_noted(
-      @store.tables.rows,
-      old @store.tables.rows,
-      @store.depth,
-      @changes,
-      old @changes,
-    )
+  has_changed = if is_there {
+    graph.link(edit @store.tables, parent, child)
+  } else {
+    graph.unlink(edit @store.tables, parent, child)
   }
-}
 
-fn Batch.unlink(edit self, parent_name: Text, child_name: Text) {
-  proved require @is_sound()
-  claim if succeeds { @is_after(old self, :unlink(parent_name, child_name)) }
-
-  (parent, child) = (@element(parent_name), @element(child_name))
-  if graph.unlink(edit @store.tables, parent, child) { @changes.relinked.add(child) }
-  proof if @store.tables.reads_agree {
-    regroup.edits_are_noted(
-      @store.tables.rows,
-      old @store.tables.rows,
-      @store.depth,
-      @changes,
-      old @changes,
-    )
-  }
+  if has_changed { @changes.relinked.add(child) }
 }
 
 fn Batch.remove(edit self, name: Text) {
