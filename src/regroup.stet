@@ -13,10 +13,12 @@ import ./rules { describes, is_exact, is_orderly, is_retyped, is_settled, type_o
 import ./signature { Group, Level, Signature }
 import ./tables { Tables }
 
-// What has changed in the graph since the groups were last right.
+// The elements whose groups may be wrong, after what has changed since they were last right.
 pub data Changes {
-  types: Map<Element, Text> = Map(),  // the elements that were added or given a type
-  relinked: Set<Element> = Set(),     // those that gained or lost a parent, or are near a `retype`
+  types: Map<Element, Text> = Map(),  // those that were added or given a type
+  // Those whose surroundings may have changed. They gained or lost a parent, or a `retype` moved
+  // them or a parent of theirs to another group of level 0.
+  unsettled: Set<Element> = Set(),
 }
 
 // The groups are right, apart from what these changes name.
@@ -30,14 +32,14 @@ pub spec fn Changes.are_all(self, rows: Rows, depth: Level) -> Bool {
         if level <= depth and rows.has_element(element) {
           is_settled(rows, level, element)
             or @types.has(element)
-            or (level > 0 and @relinked.has(element))
+            or (level > 0 and @unsettled.has(element))
         }
       }
     }
 }
 
 spec fn Changes.has(self, element: Element) -> Bool {
-  @types.has(element) or @relinked.has(element)
+  @types.has(element) or @unsettled.has(element)
 }
 
 // The type that an element will have once the groups are up to date.
@@ -53,7 +55,7 @@ pub fn regroup(edit tables: Tables, depth: Level, changes: Changes) {
       and has_new_types(tables.rows, old tables.rows, changes)
   }
 
-  edited = changes.types.keys() + changes.relinked.keys()
+  edited = changes.types.keys() + changes.unsettled.keys()
   var moved = settle(edit tables, changes, 0, changes.types.keys())
   proof if tables.reads_agree {
     types_are_done(tables.rows, old tables.rows, depth, changes, changes.types.keys(), moved)
@@ -142,7 +144,7 @@ fn merge_types(edit tables: Tables, dropped: Group, kept: Group) -> Changes {
   proof size_is_zero_when_empty(tables.rows.summary, dropped)
   groups.join(edit tables, 0, kept, moved)
   proof if tables.reads_agree { graph.is_unaffected(tables.rows, old tables.rows) }
-  Changes { relinked: Set.of(with_children(edit tables, copy moved, moved)) }
+  Changes { unsettled: Set.of(with_children(edit tables, copy moved, moved)) }
 }
 
 // Adds the children of these parents, and drops repeats.

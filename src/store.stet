@@ -1,4 +1,5 @@
-// A store: creating it, opening it to read, and changing it by a batch of edits.
+// A store: creating it, opening it to read, changing it by a batch of edits or a `retype`, and
+// listing its groups.
 import io
 import ./damage { damaged }
 import ./graph { Element }
@@ -195,7 +196,7 @@ fn Batch.set_link(edit self, parent_name: Text, child_name: Text, is_there: Bool
     graph.unlink(edit @store.tables, parent, child)
   }
 
-  if has_changed { @changes.relinked.add(child) }
+  if has_changed { @changes.unsettled.add(child) }
 }
 
 fn Batch.remove(edit self, name: Text) {
@@ -204,8 +205,8 @@ fn Batch.remove(edit self, name: Text) {
 
   element = @element(name)
   edit tables = @store.tables
-  @changes.relinked.extend(graph.children(edit tables, element))
-  _ = @changes.relinked.swap_remove(element)
+  @changes.unsettled.extend(graph.children(edit tables, element))
+  _ = @changes.unsettled.swap_remove(element)
   _ = @changes.types.swap_remove(element)
 
   graph.remove(edit tables, element)

@@ -217,7 +217,7 @@ spec fn has_merged(
     })
     and changes.types.is_empty()
     and every element: Element {
-      changes.relinked.has(element)
+      changes.unsettled.has(element)
         == (before.summary.group_of(0, element) == dropped or any parent: Element {
           before.has_link(parent, element) and before.summary.group_of(0, parent) == dropped
         })
@@ -240,8 +240,8 @@ proof fn retype_is_noted(rows: Rows, before: Rows, depth: Level, changes: Change
 
   require every element: Element {
     if rows.summary.group_of(0, element) != before.summary.group_of(0, element) {
-      changes.relinked.has(element) and every child: Element {
-        if before.has_link(element, child) { changes.relinked.has(child) }
+      changes.unsettled.has(element) and every child: Element {
+        if before.has_link(element, child) { changes.unsettled.has(child) }
       }
     }
   }
@@ -253,7 +253,7 @@ proof fn retype_is_noted(rows: Rows, before: Rows, depth: Level, changes: Change
     every element: Element {
       if level <= depth
           and rows.has_element(element)
-          and not (level > 0 and changes.relinked.has(element)) {
+          and not (level > 0 and changes.unsettled.has(element)) {
         is_settled(rows, level, element)
       }
     }
@@ -280,12 +280,12 @@ pub proof fn edits_are_noted(
           or (rows.has_element(element) and not before.has_element(element)) {
             changes.types.has(element)
           })
-      and (if earlier.relinked.has(element) { changes.relinked.has(element) })
+      and (if earlier.unsettled.has(element) { changes.unsettled.has(element) })
   }
 
   require every parent: Element {
     every child: Element {
-      rows.has_link(parent, child) == before.has_link(parent, child) or changes.relinked.has(child)
+      rows.has_link(parent, child) == before.has_link(parent, child) or changes.unsettled.has(child)
     }
   }
 
@@ -307,8 +307,8 @@ pub proof fn removal_is_noted(
   require every element: Element {
     rows.has_element(element) == (before.has_element(element) and element != removed)
       and changes.types.has(element) == (earlier.types.has(element) and element != removed)
-      and changes.relinked.has(element)
-        == ((earlier.relinked.has(element) or before.has_link(removed, element))
+      and changes.unsettled.has(element)
+        == ((earlier.unsettled.has(element) or before.has_link(removed, element))
           and element != removed)
   }
 
