@@ -1,5 +1,5 @@
 // The text form of edits, one to a line.
-import system
+import ./spelling
 import ./store { Edit }
 
 pub table Problem   | message: LogLine {
@@ -19,9 +19,7 @@ pub fn parse(line: [u8]) -> Edit? {
 
   // A type is the rest of its line, so it may have spaces.
   words = text.trim().words_n(3)
-  if words.any(word => word.chars.any(char => char.is_unsafe_to_print() or char == '\t')) {
-    fail Problem.control_character
-  }
+  if words.any(word => spelling.has_control_character(word)) { fail Problem.control_character }
 
   match words {
     ["put", name, kind] => :put(name, kind)
@@ -30,21 +28,6 @@ pub fn parse(line: [u8]) -> Edit? {
     ["unlink", parent, child] if not child.has(' ') => :unlink(parent, child)
     else => fail Problem.not_an_edit
   }
-}
-
-pub table TypeProblem | message: Str {
-  empty               | "a type can't be empty"
-  not_utf8            | "a type has to be UTF-8"
-  control_character   | "a type can't have control characters"
-  outer_space         | "a type can't begin or end with a space"
-}
-
-// Refuses a type from the command line, unless a `put` line could give it.
-pub fn check_type(kind: Str) {
-  if kind.is_empty() { fail TypeProblem.empty }
-  if system.raw_name_bytes(kind).utf8() is none { fail TypeProblem.not_utf8 }
-  if kind.chars.any(char => char.is_unsafe_to_print()) { fail TypeProblem.control_character }
-  if kind.trim() != kind { fail TypeProblem.outer_space }
 }
 
 test parse {
@@ -73,12 +56,7 @@ test "a line that isn't an edit is refused" {
 
 expect parse([0xff]) fails Problem.not_utf8
 expect parse("put a\u{1b}[2J form") fails Problem.control_character
-expect parse("link a b\tc") fails Problem.control_character
-
-expect check_type("") fails TypeProblem.empty
-expect check_type(system.decode_file_name([0xff])) fails TypeProblem.not_utf8
-expect check_type(each("a\tb", "a\n", "\u{202e}a")) fails TypeProblem.control_character
-expect check_type(each(" ", " form", "web form ")) fails TypeProblem.outer_space
+expect parse(each("link a b\tc", "put a b\tc")) fails Problem.control_character
 
 test "a type is accepted exactly when a put line could give it" (middle: Text) {
   ends = ["", "a", " ", "#", "\t", "\r", "\n", "\u{b}", "\u{85}", "\u{a0}", "\u{2028}", "\u{feff}"]
@@ -86,7 +64,7 @@ test "a type is accepted exactly when a put line could give it" (middle: Text) {
     for last in ends {
       kind = "{first}{middle}{last}"
       is_accepted = {
-        check_type(kind)
+        spelling.check_type(kind)
         true
       } catch _ {
         false

@@ -9,6 +9,7 @@ import ./page_file { Committed }
 import ./pattern { Search }
 import ./query
 import ./signature { Level }
+import ./spelling
 import ./store { Edit, OpenError }
 import ./turns { Onlooker }
 import ./verify
@@ -98,7 +99,7 @@ fn main() -> u8 {
       store.UnknownType(unknown) => report(1, no_element_has(unknown.name))
       OpenError(reason) => report(1, reason.message)
       pattern.Problem(problem) => report(2, problem.message)
-      edit_lines.TypeProblem(problem) => report(2, problem.message)
+      spelling.TypeProblem(problem) => report(2, problem.message)
       io.Error(error) => report(3, "{error}")
       Damaged(damage) => report(4, "the store is damaged: {damage.problem}")
     }
@@ -162,10 +163,10 @@ fn read_edits(file: Path?) -> List<(Int, Edit)> {
 }
 
 fn retype(folder: Path, from: Text, to: Text) {
-  claim before page_file.open(_, _) { edit_lines.check_type(kind: to) returned _ }
+  claim before page_file.open(_, _) { spelling.check_type(kind: to) returned _ }
   claim if succeeds { store.retype returned _ }
 
-  edit_lines.check_type(to)
+  spelling.check_type(to)
   if store.retype(folder, from, to) is some(committed) { warn_unless_copied(committed) }
 }
 
