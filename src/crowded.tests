@@ -2,10 +2,10 @@
 // a group's members, an element's parents or children, a signature, a name or a type.
 import random
 import system { FakeDisk }
-import ./helpers { commit, retype_both }
+import ./helpers { commit, expect_same_groups, retype_both }
 import ./model { Model }
 import ./query
-import ./store { Edit, Listing, Store }
+import ./store { Edit }
 import ./verify
 import ./groups
 
@@ -88,10 +88,7 @@ fn compare(edit rng: random.Rng, model: Model) {
   var opened = store.open_to_read("store")
   census = verify.run(edit opened)
   expect census.elements == model.types.size and census.links == model.links.size
-  for level in 0..=opened.depth {
-    expect opened.list_groups(level)
-      == model.partition(level).map(members => Listing { kind: model.types[members[0]], members })
-  }
+  expect_same_groups(edit opened, model)
 
   for box in ["dialog", container_type(1499), container_type(rng.below(1500))] {
     around: List<Text> = ["form", "button", box, "form", "button", box, "form", "link"]

@@ -1,7 +1,9 @@
 import io
 import random
 import system { FakeDisk }
-import ./helpers { after_random_batches, commit, retype_both }
+import ./helpers {
+  after_random_batches, commit, commit_random_batch, expect_same_groups, retype_both,
+}
 import ./model { Model, kinds }
 import ./query
 import ./verify
@@ -36,12 +38,7 @@ fn groups_of(name: Str) -> List<Group> {
 }
 
 test "the groups are the model's after every batch" (seed: u64) {
-  after_random_batches(seed, 16, (edit store, model) => {
-    for level in 0..=store.depth {
-      expect store.list_groups(level)
-        == model.partition(level).map(members => Listing { kind: model.types[members[0]], members })
-    }
-  })
+  after_random_batches(seed, 16, expect_same_groups)
 }
 
 test "a link splits groups one step further down at each level, and undoing it rejoins them" {
@@ -83,24 +80,14 @@ test "the names, links and groups are the model's after every retype" (seed: u64
   types = kinds + ["Form", "long".repeat(400)]
   expect create("store", u16(rng.below(5))) is :copied
   for round in 0..12 {
-    var edits = List<Edit>()
-    for _ in 0..if round % 4 == 0 { 50 } else { rng.below(3) } {
-      change = expected.random_edit(edit rng, name_count)
-      expected.apply(change)
-      edits.push(change)
-    }
-
-    commit(edits)
+    edit_count = if round % 4 == 0 { 50 } else { rng.below(3) }
+    commit_random_batch(edit rng, edit expected, edit_count, name_count)
     retype_both(edit expected, types[rng.below(types.size)], types[rng.below(types.size)])
 
     var store = open_to_read("store")
     _ = verify.run(edit store)
     expect link_names(edit store.tables) == expected.links
-    for level in 0..=store.depth {
-      expect store.list_groups(level) == expected.partition(level)
-        .map(members => Listing { kind: expected.types[members[0]], members })
-    }
-
+    expect_same_groups(edit store, expected)
     for _ in 0..10 {
       path = List.filled_by(1 + rng.below(4), _ => types[rng.below(types.size)])
       expect query.run(edit store, path) == expected.walk(path)
