@@ -4,6 +4,7 @@ import random
 import system { FakeDisk }
 import ./helpers { commit, expect_same_groups, retype_both }
 import ./model { Model }
+import ./page_format { page_size }
 import ./query
 import ./store { Edit }
 import ./verify
@@ -142,8 +143,8 @@ test "a crowded site has groups and signatures that are larger than a page" {
   var opened = store.open_to_read("store")
   edit tables = opened.tables
   all = groups.all(edit tables)
-  expect all.any(group => groups.signature_of(edit tables, group).encode().size > 4096)
+  expect all.any(group => groups.signature_of(edit tables, group).encode().size > page_size)
 
   // A member's row takes at least 8 bytes.
-  expect all.any(group => groups.size(edit tables, group) * 8 > 2 * 4096)
+  expect all.any(group => groups.size(edit tables, group) * 8 > 2 * page_size)
 }

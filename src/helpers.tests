@@ -8,6 +8,9 @@ import ./store { Edit, Listing, Store }
 import ./tables { Tables }
 import ./tree { Tree }
 
+// A fake disk whose `max_file_size` is set back to this has room again for any test's files.
+pub const ample_file_size = 1 << 30
+
 pub fn new_tables() -> Tables {
   io.make_folders("store")
   Tables.new(Tree.new(pager.create(page_file.open("store", :write))))

@@ -1,5 +1,6 @@
 import system { FakeDisk }
 import ./damage { Damaged }
+import ./helpers { ample_file_size }
 import ./page_file { contents, fill, leave_a_journal }
 
 with Fs, Disk, FileInfo, FileControl = FakeDisk.new()
@@ -23,7 +24,7 @@ test "a journal that can't be saved leaves no file, and one that's read-only is 
   expect fill([0], 3) fails io.Error { reason: :too_large, .. }
   expect io.list_names("store") == ["journal", "pages"]
 
-  Fs.max_file_size = 1 << 30
+  Fs.max_file_size = ample_file_size
   Fs.can_sync_folders = each(true, false)
   expect fill([0], 3) is :copied and contents() == [3, 2, 2]
 }

@@ -2,6 +2,7 @@ import io
 import random
 import system { FakeDisk }
 import ./damage { Damaged }
+import ./page_format { page_size }
 
 with Fs, Disk, FileInfo, FileControl = FakeDisk.new()
 
@@ -63,8 +64,8 @@ test "an older copy of a sheet is reported, at any height" {
 
   // The first three sheets were the top, and lead to no entry.
   page = each(4..7)
-  at = page * 4096
-  Fs.files["store/pages"][at..at + 4096].copy_from(older[at..at + 4096])
+  at = page * page_size
+  Fs.files["store/pages"][at..at + page_size].copy_from(older[at..at + page_size])
   expect book.checksum_of(125_000_000) fails Damaged(e)
     and e.problem == "page {page} isn't the copy that was last written"
 }

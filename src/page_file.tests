@@ -1,5 +1,6 @@
 import system { FakeDisk }
 import ./damage { Damaged }
+import ./helpers { ample_file_size }
 import ./journal { count_size, record_size }
 import ./page_format { body_size }
 
@@ -35,7 +36,7 @@ pub fn leave_a_journal() {
   create_two_pages()
   Fs.max_file_size = count_size + 2 * record_size
   expect fill([1, 2], 2) is :only_journaled(_)
-  Fs.max_file_size = 1 << 30
+  Fs.max_file_size = ample_file_size
 }
 
 test "a commit replaces and adds pages, and leaves no journal" {

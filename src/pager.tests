@@ -1,4 +1,6 @@
 import system { FakeDisk }
+import ./helpers { ample_file_size }
+import ./page_format { page_size }
 
 with Fs, Disk, FileInfo, FileControl = FakeDisk.new()
 
@@ -67,7 +69,7 @@ test "a page that has left the cache is read again" {
 }
 
 fn put_back(older: [u8], number: PageNumber) {
-  (start, end) = (Int(number) * 4096, Int(number + 1) * 4096)
+  (start, end) = (Int(number) * page_size, Int(number + 1) * page_size)
   Fs.files["store/pages"][start..end].copy_from(older[start..end])
 }
 
@@ -113,9 +115,9 @@ test "a journal that comes back after a later commit is reported" {
   expect pager_with_leaves(3).commit() is :copied
   var pager = reopened()
   pager.edit_node(4) = leaf("first")
-  Fs.max_file_size = 3 * 4096  // There's room for the journal, but not to write page 4.
+  Fs.max_file_size = 3 * page_size  // There's room for the journal, but not to write page 4.
   expect pager.commit() is :only_journaled(_)
-  Fs.max_file_size = 1 << 30
+  Fs.max_file_size = ample_file_size
   journal = copy Fs.files["store/journal"]
 
   pager = reopened()

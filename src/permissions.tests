@@ -89,10 +89,10 @@ test "at no moment has a file that an edit writes a permission that the store la
 }
 
 fn journal_of(pages: [u8]) -> List<u8> {
-  count = pages.size / 4096
+  count = pages.size / page_size
   var journal = concat([u32(count).le_bytes()])
   for n in 0..count {
-    journal.append(concat([u32(n).le_bytes(), pages[n * 4096..][..4096]]))
+    journal.append(concat([u32(n).le_bytes(), pages[n * page_size..][..page_size]]))
   }
 
   journal

@@ -1,7 +1,9 @@
 // A change is saved whole or not at all, after a kill, a power cut or a disk that fails.
 import io
 import server/scenarios { CommandResult, check_all_or_nothing, run_command }
+import ../helpers { ample_file_size }
 import ../main { with_program }
+import ../page_format { page_size }
 import ./setup {
   Change, dialog_query, leave_in_journal, long_buttons, read_pages, state_commands, with_site,
 }
@@ -33,7 +35,7 @@ test "whatever fails, the ledger is saved with the pages that it lists" with sce
   set_time_limit(120s)
   with_site(() => {
     expect run_command("edit db", input: "put {"x".repeat(1_500_000)} filler") == CommandResult {}
-    expect read_pages().size > 501 * 4096
+    expect read_pages().size > 501 * page_size
     check_all_or_nothing("edit db", input: Change.grow.edits, reads: ["check db", dialog_query])
   })
 }
@@ -42,11 +44,11 @@ test "a retype that can't be copied into the pages is saved, with the journal be
     with scenarios {
   with_site(() => {
     leave_in_journal("db", "put late form")
-    scenarios.main_host().edit_disk(disk => { disk.max_file_size = 7 * 4096 })
+    scenarios.main_host().edit_disk(disk => { disk.max_file_size = 7 * page_size })
     answer = run_command("retype db form menu")
     expect answer.exit_code == 0 and answer.stderr.contains("saved in the journal")
 
-    scenarios.main_host().edit_disk(disk => { disk.max_file_size = 1 << 30 })
+    scenarios.main_host().edit_disk(disk => { disk.max_file_size = ample_file_size })
     expect run_command("retype db menu panel") == CommandResult {}
     expect not io.exists("db/journal") and run_command("check db").exit_code == 0
     expect run_command("query db panel").stdout == "late\nlogin-form\nsearch-form\n"

@@ -2,6 +2,7 @@
 import random
 import server/scenarios { CommandResult, run_command }
 import ../main { with_program }
+import ../page_format { page_size }
 import ./setup {
   Change, dialog_query, failure, leave_in_journal, long_buttons, page_search, read_pages,
   state_commands, with_site,
@@ -36,7 +37,7 @@ test "a retype reports a damaged page and writes nothing, or doesn't need that p
     expect run_command(command) == CommandResult {}
     right = run_command("groups db")
 
-    for at in 100..sound.size by 4096 {
+    for at in 100..sound.size by page_size {
       var pages = copy sound
       pages[at] ^= 1
       scenarios.write_file("db/pages", pages)
@@ -67,7 +68,10 @@ test "a store that has lost any part of its pages never passes for a new one" wi
     if has_journal and each(false, true) {
       scenarios.remove_file("db/pages")
     } else {
-      scenarios.write_file("db/pages", pages[..each(0, 1, 4095, 4096, 8192, pages.size / 2)])
+      scenarios.write_file(
+        "db/pages",
+        pages[..each(0, 1, page_size - 1, page_size, 2 * page_size, pages.size / 2)],
+      )
     }
 
     expect run_command("check db").exit_code == 4
@@ -95,12 +99,12 @@ test "an older copy of any page is reported, or makes no difference to the answe
     expect answers.all(answer => answer.stdout.lines().size == 1500)
 
     var tried = 0
-    for at in 0..older.size by 4096 {
-      if older[at..at + 4096] == newer[at..at + 4096] { continue }
+    for at in 0..older.size by page_size {
+      if older[at..at + page_size] == newer[at..at + page_size] { continue }
       scenarios.write_file("db/pages", concat([
         newer[..at],
-        older[at..at + 4096],
-        newer[at + 4096..],
+        older[at..at + page_size],
+        newer[at + page_size..],
       ]))
       expect run_command("check db").exit_code == 4
       for i, command in reads { expect_right_or_reported(command, answers[i]) }
@@ -123,12 +127,14 @@ test "older copies of many pages never give a mix of two answers" (seed: u64) wi
     newer_answers = state_commands.map(command => run_command(command))
 
     percent = rng.below(101)
-    for at in 0..older.size by 4096 {
-      if rng.below(100) < percent { pages[at..at + 4096].copy_from(older[at..at + 4096]) }
+    for at in 0..older.size by page_size {
+      if rng.below(100) < percent {
+        pages[at..at + page_size].copy_from(older[at..at + page_size])
+      }
     }
 
     scenarios.write_file("db/pages", pages)
-    answers = if pages[..4096] == older[..4096] { older_answers } else { newer_answers }
+    answers = if pages[..page_size] == older[..page_size] { older_answers } else { newer_answers }
     for i, command in state_commands { expect_right_or_reported(command, answers[i]) }
   })
 }

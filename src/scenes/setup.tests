@@ -1,7 +1,9 @@
 // The sites, commands and helpers that the tests of the whole program share.
 import sim
 import server/scenarios { CommandResult, run_command }
+import ../helpers { ample_file_size }
 import ../main { with_program }
+import ../page_format { page_size }
 
 const site = """
   # Two forms, of which one is in a dialog.
@@ -115,9 +117,9 @@ fn removal(line: Str) -> Text? { "remove {try line.strip_prefix("link search-for
 // Saves an edit that there's room to journal, but not to copy into the pages.
 pub fn leave_in_journal(store: Str, edits: Str) {
   expect run_command("edit {store}", input: long_buttons("search-form", 30)) == CommandResult {}
-  scenarios.main_host().edit_disk(disk => { disk.max_file_size = 7 * 4096 })
+  scenarios.main_host().edit_disk(disk => { disk.max_file_size = 7 * page_size })
   expect run_command("edit {store}", input: edits).stderr.contains("saved in the journal")
-  scenarios.main_host().edit_disk(disk => { disk.max_file_size = 1 << 30 })
+  scenarios.main_host().edit_disk(disk => { disk.max_file_size = ample_file_size })
 }
 
 // A place to stop a command: just before its file operation of this number.
