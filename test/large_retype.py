@@ -3,11 +3,8 @@
 
 The work is judged by the pages that change, which doesn't depend on the machine's speed.
 """
-import os
-import subprocess
-import time
+from program import run
 
-PROGRAM = os.environ["PROGRAM"]
 PAGE_SIZE = 4096
 FEW_PAGES = 40  # The store has over 10,000.
 LONG_TYPE = "x" * 100_000  # One argument can't be much longer.
@@ -15,16 +12,6 @@ LONG_TYPE = "x" * 100_000  # One argument can't be much longer.
 FORMS = [f"f{n:06}" for n in range(100_000)]
 BUTTONS = [f"b{n:06}" for n in range(400_000)]
 ICONS = [f"i{n:06}" for n in range(100_000)]
-
-
-def run(*arguments, edits=()):
-    text = "".join(edits)
-    start = time.monotonic()
-    done = subprocess.run(
-        [PROGRAM, *arguments], input=text, stdout=subprocess.PIPE, text=True, check=True
-    )
-    print(f"{time.monotonic() - start:7.3f} s  {' '.join(arguments)[:70]}")
-    return done.stdout.splitlines()
 
 
 def pages():

@@ -10,7 +10,8 @@ import subprocess
 import sys
 import time
 
-PROGRAM = os.environ["PROGRAM"]
+from program import PROGRAM, run
+
 SIZE = int(sys.argv[1]) if len(sys.argv) > 1 else 100_000
 DEPTH = 3
 CONTAINERS = ["dialog", "form", "section", "list", "menu"]
@@ -128,18 +129,6 @@ def partition():
     for name in sorted(types):
         members[group[name]].append(name)
     return [f"{types[names[0]]}\t{' '.join(names)}" for names in members.values()]
-
-
-def run(*arguments, edits=()):
-    text = "".join(edits)
-    start = time.monotonic()
-    done = subprocess.run(
-        [PROGRAM, *arguments], input=text, stdout=subprocess.PIPE, text=True, check=True
-    )
-    lines = done.stdout.splitlines()
-    counts = f"{text.count(chr(10))} lines in, {len(lines)} out"
-    print(f"{time.monotonic() - start:7.3f} s  {' '.join(arguments)} ({counts})")
-    return lines
 
 
 def compare():
