@@ -58,9 +58,9 @@ These are the ones that neither SPEC.md nor README.md gives.
 - Anyone who may write `pages` and the folder, and read a journal that was left, may replace it.
 - If a `create` was cut short before it made `pages`, the journal's permissions stand in for theirs.
   The edit that finishes the store gives those to `pages`, less the umask.
-- If `pages` has an access list (an ACL), the journal gets that list. If the list or the mode changes
-  during the edit, the journal may be its owner's alone. If only the folder has a list for new files,
-  the journal gives its group, and the users on that list, no more than everyone else.
+- If `pages` has an access list (an ACL), the journal gets that list. If the list or the mode
+  changes during the edit, the journal may be its owner's alone. If only the folder has a list for
+  new files, the journal gives its group, and the users on that list, no more than everyone else.
 
 ### Files
 - A command stays with the store that it opened. If the folder is moved, it finishes there, and if
