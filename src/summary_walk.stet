@@ -87,12 +87,8 @@ pub fn end_groups(edit tables: Tables, depth: Level, steps: [Step<Group>]) -> Li
   }
 
   var reached = if steps[0] is :one_of(types) { types.keys() } else { groups.types(edit tables) }
-  proof if is_ready(tables, depth) and names_types(tables.rows, steps[0]) {
-    first_ends(tables.rows, depth, steps[..1], reached)
-  }
 
   for level in 1..steps.size {
-    invariant if tables.reads_agree { old tables.reads_agree }
     invariant if is_ready(tables, depth) and names_types(tables.rows, steps[0]) {
       are_ends(tables.rows, steps[..level], reached)
     }

@@ -69,7 +69,6 @@ proof fn steps_stand_for_pattern(
   claim every element: Element {
     summary_walk.leads_to(rows, steps[..last + 1], element) == leads_to(rows, search, last, element)
   } by {
-    takes_by_group(rows, depth, search, steps, last, element)
     if last > 0 {
       steps_stand_for_pattern(rows, depth, search, steps, last - 1)
     }

@@ -10,15 +10,6 @@ spec fn are_below(rows: Rows, parents: [Group], step: Step<Group>, found: [Group
   }
 }
 
-proof fn first_ends(rows: Rows, depth: Level, steps: [Step<Group>], ends: [Group]) {
-  require is_exact(rows, depth), steps.size == 1
-  require every group: Group {
-    ends.has(group) == (rows.summary.level_of(group) == 0 and steps[0].takes(group))
-  }
-
-  claim are_ends(rows, steps, ends)
-}
-
 // All the members of a group have a parent in each group that links to it, and in no other.
 proof fn one_more_link(
   rows: Rows,
